@@ -1,0 +1,16 @@
+# Notes
+
+## Open questions about the spec
+- **Is "the most restricted eligible task" chosen from one job, or from all of a scheduler's jobs?** A placeholder is left for one job, so its callback chooses among that job's tasks. Otherwise a stream of constrained jobs could starve an older one.
+- **What makes a task more restricted?** Fewer workers can run it, however many labels it names.
+- **What becomes of a task whose hand-over is lost until the worker stops waiting?** The worker says that it gave up, and only then is the task offered to others. A stale copy of the callback still gets the same task, which the worker ignores.
+- **Is the fixed wait for each placeholder, or for each scheduler?** For each scheduler. After one wait, a worker passes over all of that scheduler's placeholders until it hears from it again.
+
+## Rules that must always hold
+1. A repeated callback gets the same task, and never uses up a second one.
+2. A task only goes to a worker that meets its constraints.
+3. A worker is given the most restricted of the job's waiting tasks that it can run.
+4. A silent scheduler can't block a worker beyond a fixed wait.
+5. No task runs twice, and a worker runs one task at a time.
+6. No task is stranded: lost placeholders are replaced, so every job finishes unless its scheduler is gone for good.
+7. Leftover placeholders are canceled, and a canceled one is never given a task.
