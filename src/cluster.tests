@@ -1,0 +1,20 @@
+import random
+
+fn mixed() -> Cluster { Cluster { workers: [[], ["gpu"], ["ssd"], ["ssd", "gpu"]] } }
+
+test "a worker is eligible if it has every label that's needed" {
+  expect mixed().eligible([])?.ids == [0, 1, 2, 3]
+  expect mixed().eligible(["gpu"])?.ids == [1, 3]
+  expect mixed().eligible(["gpu", "ssd"])?.ids == [3]
+  expect mixed().eligible(["gpu", "tape"]) is none
+  expect Cluster {}.eligible([]) is none
+}
+
+test "a sample is spread as evenly as it can be" (seed: u8, count: u8) {
+  eligible = mixed().eligible(["ssd"]) else panic("two workers have that label")
+  var rng = random.new(seed)
+  picked = eligible.sample(Int(count), edit rng)
+  for worker in [2, 3] {
+    expect count / 2 <= picked.count(each_picked => each_picked == worker) <= count / 2 + count % 2
+  }
+}
