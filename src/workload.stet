@@ -1,0 +1,161 @@
+// What the user supplies: a cluster and the jobs to run on it. README.md describes the format.
+import time
+import ./cluster { Cluster, Eligible, Labels, SchedulerId }
+
+const default_schedulers = 2
+
+pub type Count = Int where 1 <= it <= u32.max_value()
+
+// A job's id is its position in the workload's `jobs`.
+pub type JobId = Int
+
+// `number` is the task's position in its job's line, counting from 0.
+pub data Task { job: JobId, number: Int, duration: Duration }
+
+// The tasks of one job that need the same labels.
+pub data Group { workers: Frozen<Eligible>, tasks: List<Task> = [] }
+
+// Like every time in the program, `arrival` is measured from the start of the simulation.
+pub data Job { name: Text, arrival: Duration, scheduler: SchedulerId, groups: List<Group> }
+
+pub data Workload {
+  cluster: Cluster = Cluster {},
+  schedulers: Count = default_schedulers,
+  jobs: List<Job> = [],
+}
+
+pub data Invalid { message: Text }
+
+pub fn Job.task_count(self) -> Int { @groups.sum(group => group.tasks.size) }
+
+type Parser {
+  workload: Workload = Workload {},
+  job_names: Set<Text> = Set(),
+  eligible: Map<Labels, Frozen<Eligible>> = Map(),  // Jobs with the same needs share these.
+}
+
+pub fn parse(text: Str) -> Workload {
+  var parser = Parser {}
+  for index, line in text.lines() {
+    (before_comment, _) = line.cut('#')
+    parser.read_line(before_comment.words().list()) catch problem {
+      fail Invalid { message: "line {index + 1}: {problem.message}" }
+    }
+  }
+
+  if parser.workload.jobs.is_empty() { fail Invalid { message: "there are no jobs" } }
+  parser.workload
+}
+
+fn Parser.read_line(edit self, words: [Str]) {
+  match words {
+    [] => {}
+    ["schedulers", count] => {
+      @check_no_jobs_yet()
+      @workload.schedulers = parse_count(count)
+    }
+    ["workers", count, ..] => {
+      @check_no_jobs_yet()
+      @workload.cluster.workers.grow_by(parse_count(count), parse_labels(words[2..]))
+    }
+    ["job", name, "at", arrival, "via", scheduler, ..] => {
+      @add_job(name, parse_time(arrival), @parse_scheduler(scheduler), words[6..])
+    }
+    ["job", name, "at", arrival, ..] => {
+      @add_job(name, parse_time(arrival), @workload.jobs.size % @workload.schedulers, words[4..])
+    }
+    ["schedulers", ..] => fail Invalid { message: "expected: schedulers COUNT" }
+    ["workers", ..] => fail Invalid { message: "expected: workers COUNT [LABEL...]" }
+    ["job", ..] => fail Invalid { message: "expected: job NAME at TIME [via SCHEDULER] TASKS..." }
+    else => fail Invalid { message: "a line begins with schedulers, workers or job" }
+  }
+}
+
+// A job is checked against the cluster as it's read, so the cluster mustn't change afterward.
+fn Parser.check_no_jobs_yet(self) {
+  if not @workload.jobs.is_empty() {
+    fail Invalid { message: "schedulers and workers have to come before the jobs" }
+  }
+}
+
+fn Parser.add_job(edit self, name: Str, arrival: Duration, scheduler: SchedulerId, batches: [Str]) {
+  if name.chars.any(c => c.is_unsafe_to_print()) {
+    fail Invalid { message: "a job's name can't have control characters" }
+  }
+
+  if not @job_names.add(name) {
+    fail Invalid { message: "there's already a job named {name}" }
+  }
+
+  if batches.is_empty() { fail Invalid { message: "job {name} has no tasks" } }
+
+  job = @workload.jobs.size
+  var groups = Map<Labels, Group>(), next_number = 0
+  for word in batches {
+    batch = parse_batch(word)
+    edit group = groups.get_or_insert(batch.needs, Group { workers: @workers_with(batch.needs) })
+    group.tasks.append(List.filled_by(batch.count, at => {
+      Task { job, number: next_number + at, duration: batch.duration }
+    }))
+
+    next_number += batch.count
+  }
+
+  @workload.jobs.push(Job { name, arrival, scheduler, groups: groups.values() })
+}
+
+fn Parser.workers_with(edit self, needs: Labels) -> Frozen<Eligible> {
+  if @eligible.get(needs) is some(known) { return known }
+  if @workload.cluster.workers.is_empty() {
+    fail Invalid { message: "there are no workers before this job" }
+  }
+
+  found = @workload.cluster.eligible(needs)
+    else fail Invalid { message: "no worker has {needs.join(" and ")}" }
+  workers = Frozen.of(found)
+  @eligible[needs] = workers
+  workers
+}
+
+fn Parser.parse_scheduler(self, word: Str) -> SchedulerId {
+  if word.parse_digits(10) is some(id) and id < @workload.schedulers { return id }
+  fail Invalid { message: "{word} isn't a scheduler from 0 to {@workload.schedulers - 1}" }
+}
+
+// Some tasks that are all alike, written as in 4x100ms:gpu,ssd.
+type Batch { count: Count, duration: Duration, needs: Labels }
+
+fn parse_batch(word: Str) -> Batch {
+  (amount, labels) = word.cut(':')
+  needs: Labels = if labels is some(listed) { parse_labels(listed.split(',').list()) } else { [] }
+  match amount.cut('x') {
+    (count, some(each)) => Batch { count: parse_count(count), duration: parse_time(each), needs }
+    (only, none) => Batch { count: 1, duration: parse_time(only), needs }
+  }
+}
+
+// The labels are sorted, so that the same needs are equal however they were written.
+fn parse_labels(words: [Str]) -> Labels {
+  var labels = Labels()
+  for word in words {
+    if word.is_empty() or word.has(',') {
+      fail Invalid { message: "a label can't be empty or have a comma" }
+    }
+
+    labels.push(word)
+  }
+
+  labels.sort()
+  labels.dedup()
+  labels
+}
+
+fn parse_count(word: Str) -> Count {
+  if word.parse_digits(10) is some(number) and Count.of(number) is some(count) { return count }
+  fail Invalid { message: "'{word}' isn't a count from 1 to {u32.max_value()}" }
+}
+
+fn parse_time(word: Str) -> Duration {
+  if time.parse_duration(word) is some(duration) and duration >= 0s { return duration }
+  fail Invalid { message: "'{word}' isn't a time such as 0ms, 250us or 1.5s" }
+}

@@ -1,0 +1,69 @@
+const sample = """
+  # Three plain workers, and one with a GPU.
+  schedulers 3
+  workers 3
+  workers 1 ssd gpu
+
+  job first at 0ms 2x100ms 1.5s:gpu,ssd 50us 1s:ssd,gpu,gpu  # five tasks
+  job second at 20ms via 2 10ms
+  job third at 5ms 10ms
+  job fourth at 5ms 10ms
+  """
+
+test "a job's tasks are numbered in order, and grouped by what they need" {
+  job = parse(sample).jobs[0]
+  expect job.name == "first" and job.task_count() == 5
+  expect job.groups.map(group => group.workers.ids) == [[0, 1, 2, 3], [3]]
+  expect job.groups[0].tasks.map(task => (task.number, task.duration))
+    == [(0, 100ms), (1, 100ms), (3, 50us)]
+  expect job.groups[1].tasks.map(task => (task.number, task.duration)) == [(2, 1.5s), (4, 1s)]
+}
+
+test "jobs go to the schedulers in turn, unless they name one" {
+  expect parse(sample).jobs.map(job => (job.scheduler, job.arrival))
+    == [(0, 0ms), (2, 20ms), (2, 5ms), (0, 5ms)]
+}
+
+fn complaint(text: Str) -> Text {
+  _ = parse(text) catch problem { return problem.message }
+  "accepted"
+}
+
+fn complaint_about(line: Str) -> Text { complaint("workers 1 gpu\nworkers 1 ssd\n{line}") }
+
+test "a mistake is reported with its line" {
+  expect complaint("") == "there are no jobs"
+  expect complaint("job a at 0s 1s") == "line 1: there are no workers before this job"
+  expect complaint("workers 0") == "line 1: '0' isn't a count from 1 to 4294967295"
+  expect complaint("workers") == "line 1: expected: workers COUNT [LABEL...]"
+  expect complaint("workers 1 gpu,ssd") == "line 1: a label can't be empty or have a comma"
+  expect complaint("schedulers 1 2") == "line 1: expected: schedulers COUNT"
+  expect complaint("task a") == "line 1: a line begins with schedulers, workers or job"
+  expect complaint_about("job a 1s")
+    == "line 3: expected: job NAME at TIME [via SCHEDULER] TASKS..."
+  expect complaint_about("job a at 0s") == "line 3: job a has no tasks"
+  expect complaint_about("job a at -1s 1s")
+    == "line 3: '-1s' isn't a time such as 0ms, 250us or 1.5s"
+  expect complaint_about("job a at 0s 100")
+    == "line 3: '100' isn't a time such as 0ms, 250us or 1.5s"
+  expect complaint_about("job a at 0s x1s") == "line 3: '' isn't a count from 1 to 4294967295"
+  expect complaint_about("job a at 0s via 2 1s") == "line 3: 2 isn't a scheduler from 0 to 1"
+  expect complaint_about("job a at 0s 1s:") == "line 3: a label can't be empty or have a comma"
+  expect complaint_about("job a\u{1b} at 0s 1s")
+    == "line 3: a job's name can't have control characters"
+  expect complaint_about("job a at 0s 1s\njob a at 0s 1s")
+    == "line 4: there's already a job named a"
+  expect complaint_about("job a at 0s 1s\nworkers 1")
+    == "line 4: schedulers and workers have to come before the jobs"
+}
+
+test "a task that no single worker can run is refused" {
+  expect complaint_about("job a at 0s 1s:ssd,gpu") == "line 3: no worker has gpu and ssd"
+}
+
+test "damaged input is read or refused, and never causes a panic" (position: u16, byte: u8?) {
+  var input = copy sample.bytes
+  at = Int(position) % input.size
+  if byte is some(other) { input[at] = other } else { input.truncate(at) }
+  _ = complaint(input.utf8_lossy())
+}
