@@ -1,0 +1,180 @@
+// A scheduler's record of which placeholder holds each task of one job. Every decision to hand
+// over a task is made here.
+import ./cluster { WorkerId }
+import ./protocol { Placeholder }
+import ./workload { Group, Task }
+
+// One group's tasks, each with the placeholder that holds it, or none while it's waiting.
+pub type Pool {
+  pub readonly group: Group,
+  pub readonly holders: List<Placeholder?>,
+  first_waiting: Size = 0,
+}
+  claim @first_waiting <= @holders.size == @group.tasks.size
+  claim every at in 0..@first_waiting { @holders[at] is not none }
+  claim @first_waiting == @holders.size or @holders[@first_waiting] is none
+
+fn Pool.new(take group: Group) -> Pool {
+  Pool { holders: List.filled(group.tasks.size, none), group }
+}
+
+pub fn Pool.has_waiting(self) -> Bool {
+  claim result == any holder in @holders { holder is none }
+
+  @first_waiting < @holders.size
+}
+
+// Gives the first waiting task to this placeholder, and returns its position.
+fn Pool.hand_out(edit self, placeholder: Placeholder) -> Int {
+  proved require @has_waiting()
+  claim 0 <= result < @holders.size and (old @holders)[result] is none
+  claim @holders == (old @holders).with_item_at(result, placeholder)
+  claim @group == old @group
+
+  at = @first_waiting
+  @holders[at] = placeholder
+  while @first_waiting < @holders.size and @holders[@first_waiting] is not none {
+    @first_waiting += 1
+  }
+
+  at
+}
+
+fn Pool.put_back(edit self, at: Size) {
+  require at < @holders.size
+
+  @holders[at] = none
+  @first_waiting = min(@first_waiting, at)
+}
+
+// Where a task is in a ledger.
+pub data Slot { pool: Size, at: Size }
+
+pub type Answer = task(Slot) | nothing
+
+pub type Ledger {
+  pub readonly pools: List<Pool>,
+  pub readonly answers: Map<Placeholder, Answer> = Map(),
+}
+  // A task only goes to a worker that meets its constraints.
+  claim every placeholder, answer in @answers {
+    if answer is :task(slot) {
+      slot.pool < @pools.size
+        and slot.at < @pools[slot.pool].holders.size
+        and @pools[slot.pool].group.workers.ids.has(placeholder.worker)
+    }
+  }
+
+  // A placeholder only holds the task that it was answered with.
+  claim every slot: Slot {
+    if @holder(slot) is some(placeholder) { @answers.get(placeholder) == :task(slot) }
+  }
+
+  // A placeholder's answer never changes.
+  claim every method {
+    every placeholder, answer in old @answers { @answers.get(placeholder) == answer }
+  }
+
+pub fn Ledger.new(groups: [Group]) -> Ledger { Ledger { pools: groups.map(group => Pool(group)) } }
+
+pub fn Ledger.task(self, slot: Slot) -> Task { @pools[slot.pool].group.tasks[slot.at] }
+
+pub fn Ledger.has_waiting(self) -> Bool { @pools.any(pool => pool.has_waiting()) }
+
+pub spec fn Ledger.holder(self, slot: Slot) -> Placeholder? {
+  try (try @pools.get(slot.pool)).holders.get(slot.at)
+}
+
+pub spec fn has_task_for(pool: Pool, worker: WorkerId) -> Bool {
+  pool.group.workers.ids.has(worker) and any holder in pool.holders { holder is none }
+}
+
+// Of the pools with a task for this worker, finds the one that the fewest workers can run. The
+// earlier pool wins a tie.
+fn most_restricted(pools: [Pool], worker: WorkerId) -> Size? {
+  claim (result is none) == every pool in pools { not has_task_for(pool, worker) }
+  claim if result is some(chosen) {
+    chosen < pools.size and has_task_for(pools[chosen], worker) and every pool in pools {
+      if has_task_for(pool, worker) {
+        pools[chosen].group.workers.ids.size <= pool.group.workers.ids.size
+      }
+    }
+  }
+
+  var best: Size? = none
+  for at, pool in pools {
+    if best is some(so_far)
+        and pools[so_far].group.workers.ids.size <= pool.group.workers.ids.size {
+      continue
+    }
+
+    if pool.has_waiting() and pool.group.workers.has(worker) { best = at }
+  }
+
+  best
+}
+
+// Answers a callback.
+pub fn Ledger.answer(edit self, placeholder: Placeholder) -> Answer {
+  claim @answers.get(placeholder) == result
+
+  // A repeated callback gets the same answer, and uses nothing up.
+  claim if (old @answers).get(placeholder) is some(earlier) {
+    result == earlier and identical(self, old self)
+  }
+
+  // A first callback gets the most restricted task that's waiting and that the worker can run.
+  claim if not (old @answers).has(placeholder) {
+    match result {
+      :nothing => every pool in old @pools { not has_task_for(pool, placeholder.worker) }
+      :task(slot) => (old @pools)[slot.pool].holders[slot.at] is none and every pool in old @pools {
+        if has_task_for(pool, placeholder.worker) {
+          @pools[slot.pool].group.workers.ids.size <= pool.group.workers.ids.size
+        }
+      }
+    }
+  }
+
+  // The placeholder then holds that task, and no other task changes hands.
+  claim every slot: Slot {
+    @holder(slot)
+      == if result == :task(slot) and not (old @answers).has(placeholder) {
+        placeholder
+      } else {
+        (old self).holder(slot)
+      }
+  }
+
+  if @answers.get(placeholder) is some(earlier) { return earlier }
+  answer: Answer = match most_restricted(@pools, placeholder.worker) {
+    some(pool) => :task(Slot { pool, at: @pools[pool].hand_out(placeholder) })
+    none => :nothing
+  }
+
+  @answers[placeholder] = answer
+  answer
+}
+
+// Makes sure that a placeholder with no answer yet is never given a task.
+pub fn Ledger.cancel(edit self, placeholder: Placeholder) {
+  claim @answers.get(placeholder) == ((old @answers).get(placeholder) else :nothing)
+  claim @pools == old @pools
+
+  if not @answers.has(placeholder) { @answers[placeholder] = :nothing }
+}
+
+// Makes the task that this placeholder holds wait again, and says which it was. This is only safe
+// once the worker has promised never to run it.
+pub fn Ledger.take_back(edit self, placeholder: Placeholder) -> Slot? {
+  claim every slot: Slot {
+    (result == slot) == ((old self).holder(slot) == placeholder)
+      and @holder(slot) == if result == slot { none } else { (old self).holder(slot) }
+  }
+
+  :task(slot) = try @answers.get(placeholder) else return none
+
+  // After a first report, the task may have gone to another placeholder, which has to keep it.
+  if @pools[slot.pool].holders[slot.at] != placeholder { return none }
+  @pools[slot.pool].put_back(slot.at)
+  slot
+}
