@@ -1,0 +1,180 @@
+// The rules that a worker follows. It takes one event at a time, and returns what to do about it.
+import ./protocol { Placeholder, Timing, ToScheduler, ToWorker }
+import ./worker_queue { Queue }
+import ./workload { Task }
+
+// A report to a silent scheduler is repeated less and less often, down to once in this many retry
+// intervals.
+const max_backoff = 16
+
+pub type Alarm =
+  | call_again(Placeholder)
+  | give_up(Placeholder)
+  | report_again(Placeholder, interval: Duration)
+
+pub type Event = message(Placeholder, ToWorker) | alarm(Alarm) | task_finished
+
+pub type Action =
+  | send(Placeholder, ToScheduler)
+  | set_alarm(after: Duration, Alarm)
+  | start(Placeholder, Task)
+
+pub type Activity = idle | waiting(Placeholder) | running(Task)
+
+// How far a placeholder has come. The last three are final, and are remembered so that a late copy
+// of a message can't bring it back.
+pub type Stage = queued | called | started | canceled | given_up
+
+pub type Worker {
+  pub readonly timing: Timing,
+  pub readonly activity: Activity = :idle,
+  pub readonly stages: Map<Placeholder, Stage> = Map(),
+  pub readonly queue: Queue = Queue(),   // A canceled placeholder stays here until it's reached.
+  unreported: Set<Placeholder> = Set(),  // These were given up, and the scheduler may not know.
+}
+  claim if @activity is :waiting(placeholder) { @stages.get(placeholder) == :called }
+  claim every placeholder in @unreported { @stages.get(placeholder) == :given_up }
+
+pub fn Worker.new(timing: Timing) -> Worker { Worker { timing } }
+
+pub spec fn Worker.is_silent(self, placeholder: Placeholder) -> Bool {
+  @queue.silent.has(placeholder.scheduler)
+}
+
+pub fn Worker.handle(edit self, event: Event) -> List<Action> {
+  // The fixed wait. Each wait sets its alarm as it begins, and is over when that rings. A
+  // placeholder is only waited for once, and never while its scheduler counts as silent.
+  claim if @activity is :waiting(placeholder) and @activity != old @activity {
+    result.has(:set_alarm(old @timing.wait, :give_up(placeholder)))
+      and (old @stages).get(placeholder) is none | some(:queued)
+      and not @is_silent(placeholder)
+  }
+
+  claim if event is :alarm(:give_up(placeholder)) and old @activity == :waiting(placeholder) {
+    @activity != :waiting(placeholder)
+      and @is_silent(placeholder)
+      and result.has(:send(placeholder, :gave_up))
+  }
+
+  claim every scheduler in old @queue.silent {
+    @queue.silent.has(scheduler) or (event is :message(about, _) and about.scheduler == scheduler)
+  }
+
+  claim @timing == old @timing
+
+  // A worker is never idle while a scheduler that isn't silent has a placeholder in its queue.
+  claim if @activity is :idle { not @queue.has_ready() }
+
+  // It starts exactly the task that it's granted while it waits, and runs one at a time.
+  claim every placeholder: Placeholder, task: Task {
+    result.has(:start(placeholder, task))
+      == (event == :message(placeholder, :grant(task)) and old @activity == :waiting(placeholder))
+  }
+
+  claim every action in result {
+    match action {
+      :start(placeholder, task) => {
+        @activity == :running(task) and @stages.get(placeholder) == :started
+      }
+      :send(placeholder, :callback) => @activity == :waiting(placeholder)
+      :send(placeholder, :gave_up) => @stages.get(placeholder) == :given_up
+      :send(_, :queued) | :set_alarm(_, _) => true
+    }
+  }
+
+  claim if old @activity is :running(_) and event is not :task_finished {
+    @activity == old @activity
+  }
+
+  // So a placeholder starts at most one task, and none if the worker says that it gave up.
+  claim every placeholder, stage in old @stages {
+    if stage is :started | :canceled | :given_up { @stages.get(placeholder) == stage }
+  }
+
+  actions = match event {
+    :message(placeholder, message) => @receive(placeholder, message)
+    :alarm(alarm) => @ring(alarm)
+    :task_finished => {
+      if @activity is :running(_) { @activity = :idle }
+      []
+    }
+  }
+
+  if @activity is :idle { actions + @call_next() } else { actions }
+}
+
+fn Worker.receive(edit self, placeholder: Placeholder, message: ToWorker) -> List<Action> {
+  @queue.mark_heard(placeholder.scheduler)
+  match message {
+    :reserve => {
+      if not @stages.has(placeholder) {
+        @queue.push(placeholder)
+        @stages[placeholder] = :queued
+      }
+
+      [:send(placeholder, :queued)]
+    }
+    :grant(task) => {
+      if @activity != :waiting(placeholder) { return [] }
+      @activity = :running(task)
+      @stages[placeholder] = :started
+      [:start(placeholder, task)]
+    }
+    :cancel => {
+      if @activity == :waiting(placeholder) { @activity = :idle }
+      if @stages.get(placeholder) is not some(:started | :given_up) {
+        @stages[placeholder] = :canceled
+      }
+
+      []
+    }
+    :noted => {
+      @unreported.swap_remove(placeholder)
+      []
+    }
+  }
+}
+
+fn Worker.ring(edit self, alarm: Alarm) -> List<Action> {
+  match alarm {
+    :call_again(placeholder) => {
+      if @activity == :waiting(placeholder) { call_back(placeholder, @timing) } else { [] }
+    }
+    :give_up(placeholder) => {
+      if @activity != :waiting(placeholder) { return [] }
+      @queue.mark_silent(placeholder.scheduler)
+      @activity = :idle
+      @stages[placeholder] = :given_up
+      @unreported.add(placeholder)
+      report(placeholder, @timing.retry)
+    }
+    :report_again(placeholder, interval) => {
+      if not @unreported.has(placeholder) { return [] }
+      report(placeholder, min(interval * 2, @timing.retry * max_backoff))
+    }
+  }
+}
+
+// Calls back about the next placeholder, if there is one.
+fn Worker.call_next(edit self) -> List<Action> {
+  proved require @activity is :idle
+
+  while @queue.pop() is some(placeholder) {
+    if @stages.get(placeholder) != :queued { continue }
+    @stages[placeholder] = :called
+    @activity = :waiting(placeholder)
+    return call_back(placeholder, @timing) + [:set_alarm(@timing.wait, :give_up(placeholder))]
+  }
+
+  []
+}
+
+fn call_back(placeholder: Placeholder, timing: Timing) -> List<Action> {
+  [:send(placeholder, :callback), :set_alarm(timing.retry, :call_again(placeholder))]
+}
+
+// The scheduler may have granted a task that only this report can free, so it's repeated until it's
+// noted. That reply is also how the worker learns that a silent scheduler is back.
+fn report(placeholder: Placeholder, interval: Duration) -> List<Action> {
+  [:send(placeholder, :gave_up), :set_alarm(interval, :report_again(placeholder, interval))]
+}

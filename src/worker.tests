@@ -1,0 +1,77 @@
+const task = Task { job: 0, number: 0, duration: 100ms }
+
+// The a's are from scheduler 0, and b is from scheduler 1.
+const a1 = Placeholder { scheduler: 0, job: 0, number: 1, worker: 0 }
+const a2 = Placeholder { ..a1, number: 2 }
+const b = Placeholder { scheduler: 1, job: 1, number: 0, worker: 0 }
+
+fn worker_with(placeholders: [Placeholder]) -> Worker {
+  var worker = Worker(Timing { retry: 3ms, wait: 10ms })
+  for placeholder in placeholders { _ = worker.handle(:message(placeholder, :reserve)) }
+  worker
+}
+
+test "an idle worker calls back at once, and again until it's answered" {
+  var worker = worker_with([])
+  expect worker.handle(:message(a1, :reserve)) == [
+    :send(a1, :queued),
+    :send(a1, :callback),
+    :set_alarm(3ms, :call_again(a1)),
+    :set_alarm(10ms, :give_up(a1)),
+  ]
+  expect worker.handle(:alarm(:call_again(a1)))
+    == [:send(a1, :callback), :set_alarm(3ms, :call_again(a1))]
+  expect worker.handle(:message(a1, :grant(task))) == [:start(a1, task)]
+  expect worker.handle(:alarm(:call_again(a1))) == []
+  expect worker.handle(:alarm(:give_up(a1))) == []
+}
+
+test "a busy worker only calls back once its task has finished" {
+  var worker = worker_with([a1])
+  _ = worker.handle(:message(a1, :grant(task)))
+  expect worker.handle(:message(b, :reserve)) == [:send(b, :queued)]
+  expect worker.handle(:task_finished).has(:send(b, :callback))
+}
+
+test "repeated messages don't run a task again" {
+  var worker = worker_with([a1, a1])
+  _ = worker.handle(:message(a1, :grant(task)))
+  expect worker.handle(:task_finished) == []
+  expect worker.handle(:message(a1, :reserve)) == [:send(a1, :queued)]
+  expect worker.handle(:message(a1, :grant(task))) == []
+}
+
+test "a canceled placeholder is skipped, even if the cancel overtook it" {
+  var worker = worker_with([a1, a2])
+  expect worker.handle(:message(a2, :cancel)) == []
+  expect worker.handle(:message(b, :cancel)) == []
+  _ = worker.handle(:message(b, :reserve))
+  expect worker.handle(:message(a1, :cancel)) == [] and worker.activity == :idle
+}
+
+test "a silent scheduler costs one wait, however many placeholders it left" {
+  var worker = worker_with([a1, a2, b])
+  expect worker.handle(:alarm(:give_up(a1))).has(:send(a1, :gave_up))
+  expect worker.activity == :waiting(b)
+  _ = worker.handle(:message(b, :cancel))
+  expect worker.activity == :idle
+  expect worker.handle(:message(a1, :noted)).has(:send(a2, :callback))
+}
+
+test "a grant that comes after the wait is ignored" {
+  var worker = worker_with([a1])
+  _ = worker.handle(:alarm(:give_up(a1)))
+  expect worker.handle(:message(a1, :grant(task))) == [] and worker.activity == :idle
+}
+
+test "giving up is reported, less and less often, until it's noted" {
+  var worker = worker_with([a1])
+  _ = worker.handle(:alarm(:give_up(a1)))
+  for (interval, next) in [(3ms, 6ms), (24ms, 48ms), (48ms, 48ms)] {
+    expect worker.handle(:alarm(:report_again(a1, interval)))
+      == [:send(a1, :gave_up), :set_alarm(next, :report_again(a1, next))]
+  }
+
+  _ = worker.handle(:message(a1, :noted))
+  expect worker.handle(:alarm(:report_again(a1, 48ms))) == []
+}
