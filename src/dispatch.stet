@@ -2,7 +2,7 @@
 // and when they're replaced or canceled.
 import random { Rng }
 import ./cluster { SchedulerId }
-import ./ledger { Answer, Ledger }
+import ./ledger { Ledger, Slot, is_best_answer }
 import ./protocol { Placeholder, ToScheduler, ToWorker }
 import ./workload { Count, Group, JobId }
 
@@ -24,6 +24,26 @@ pub type Dispatch {
   pub readonly open: Map<Placeholder, Opening> = Map(),  // These may still call back for a task.
   pub readonly placed: Int = 0,
 }
+  claim every placeholder, opening in @open {
+    placeholder.number < @placed
+      and opening.pool < @ledger.pools.size
+      and @ledger.pools[opening.pool].group.workers.ids.has(placeholder.worker)
+  }
+
+// Every waiting task has its share of open placeholders, and none is open once no task is waiting.
+pub spec fn Dispatch.is_in_order(self) -> Bool {
+  (every placeholder, _ in @ledger.answers {
+    placeholder.number < @placed and not @open.has(placeholder)
+  })
+    and (@ledger.has_waiting() or @open.is_empty())
+    and every pool in 0..@ledger.pools.size {
+      @open_for(pool) >= @probes * @ledger.pools[pool].waiting_count()
+    }
+}
+
+pub spec fn Dispatch.open_for(self, pool: Int) -> Int {
+  @open.values().count(opening => opening.pool == pool)
+}
 
 // Starts a job, and returns the messages that leave its first placeholders.
 pub fn start(
@@ -33,8 +53,21 @@ pub fn start(
   probes: Count,
   edit rng: Rng,
 ) -> (Dispatch, List<Send>) {
+  claim result.0.is_in_order() and result.0.ledger.answers.is_empty()
+  claim every placeholder, _ in result.0.open {
+    result.1.has(Send { placeholder, message: :reserve })
+  }
+
   var dispatch = Dispatch { scheduler, job, probes, ledger: Ledger(groups) }, sends = List<Send>()
   for pool, group in groups {
+    invariant every done in 0..pool {
+      dispatch.open_for(done) >= probes * dispatch.ledger.pools[done].waiting_count()
+    }
+
+    invariant dispatch.ledger.has_waiting() or dispatch.open.is_empty()
+
+    prove dispatch.ledger.pools[pool].waiting_count() == group.tasks.size
+    prove group.tasks.size == 0 or dispatch.ledger.pools[pool].has_waiting()
     sends += dispatch.place(pool, group.tasks.size * probes, edit rng)
   }
 
@@ -47,6 +80,66 @@ pub fn Dispatch.handle(
   event: Event,
   edit rng: Rng,
 ) -> List<Send> {
+  require placeholder.number < @placed
+  proved require @is_in_order()
+  claim @is_in_order()
+
+  // A callback is answered from the ledger, where an answer never changes.
+  claim if event is :message(:callback) {
+    match @ledger.answers.get(placeholder) {
+      some(:task(slot)) => result.has(Send { placeholder, message: :grant(@ledger.task(slot)) })
+      some(:nothing) => result.has(Send { placeholder, message: :cancel })
+      none => false
+    }
+  }
+
+  claim every earlier, answer in old @ledger.answers { @ledger.answers.get(earlier) == answer }
+  claim every send in result {
+    match send.message {
+      :grant(task) =>
+        @ledger.answers.get(send.placeholder) is some(:task(slot)) and task == @ledger.task(slot)
+      :cancel => @ledger.answers.get(send.placeholder) == :nothing
+      :reserve | :noted => true
+    }
+  }
+
+  // A first callback gets the most restricted task that it can, and a repeated one uses nothing up.
+  claim if event is :message(:callback) and @ledger.answers.get(placeholder) is some(answer) {
+    if (old @ledger.answers).has(placeholder) {
+      @ledger.pools == old @ledger.pools
+    } else {
+      is_best_answer(old @ledger.pools, placeholder.worker, answer)
+    }
+  }
+
+  // A task stays with its placeholder until that one's worker says that it gave up.
+  claim every slot: Slot {
+    if (old @ledger).holder(slot) is some(holder) {
+      @ledger.holder(slot)
+        == if holder == placeholder and event is :message(:gave_up) { none } else { holder }
+    }
+  }
+
+  // A placeholder that's lost is closed, and another takes its place if its pool still needs one.
+  claim if (old @open).get(placeholder) is some(opening)
+      and (event is :message(:gave_up) or (event is :reply_due and not opening.is_confirmed)) {
+    not @open.has(placeholder)
+      and if @ledger.pools[opening.pool].has_waiting() {
+        @open_for(opening.pool) == (old self).open_for(opening.pool)
+      }
+  }
+
+  // Workers are told of each placeholder that's left, and of each leftover that's canceled.
+  claim every other, _ in @open {
+    (old @open).has(other) or result.has(Send { placeholder: other, message: :reserve })
+  }
+
+  claim every other, _ in old @open {
+    other == placeholder
+      or @open.has(other)
+      or result.has(Send { placeholder: other, message: :cancel })
+  }
+
   match event {
     :message(:queued) => {
       if edit @open.get(placeholder) is some(opening) { opening.is_confirmed = true }
@@ -65,8 +158,16 @@ pub fn Dispatch.handle(
 }
 
 fn Dispatch.answer(edit self, placeholder: Placeholder, edit rng: Rng) -> List<Send> {
+  proved require placeholder.number < @placed and @is_in_order()
+  claim @is_in_order()
+
   answer = @ledger.answer(placeholder)
-  var sends: List<Send> = [Send { placeholder, message: @reply(answer) }]
+  message: ToWorker = match answer {
+    :task(slot) => :grant(@ledger.task(slot))
+    :nothing => :cancel
+  }
+
+  var sends: List<Send> = [Send { placeholder, message }]
 
   // If a more restricted task took this placeholder, the pool that it was left for has lost it.
   if answer is :task(slot) and @open.get(placeholder)?.pool == slot.pool {
@@ -79,14 +180,10 @@ fn Dispatch.answer(edit self, placeholder: Placeholder, edit rng: Rng) -> List<S
   sends
 }
 
-fn Dispatch.reply(self, answer: Answer) -> ToWorker {
-  match answer {
-    :task(slot) => :grant(@ledger.task(slot))
-    :nothing => :cancel
-  }
-}
-
 fn Dispatch.take_back(edit self, placeholder: Placeholder, edit rng: Rng) -> List<Send> {
+  proved require placeholder.number < @placed and @is_in_order()
+  claim @is_in_order()
+
   // A callback that this report overtook mustn't be given a task that nobody will run.
   @ledger.cancel(placeholder)
   var sends = [Send { placeholder, message: :noted }] + @replace(placeholder, edit rng)
@@ -101,8 +198,27 @@ fn Dispatch.replace(edit self, placeholder: Placeholder, edit rng: Rng) -> List<
 }
 
 fn Dispatch.place(edit self, pool: Size, count: Size, edit rng: Rng) -> List<Send> {
+  claim identical(@ledger, old @ledger) and @probes == old @probes and @placed >= old @placed
+  claim every at: Int {
+    @open_for(at) == (old self).open_for(at) + if at == pool { count } else { 0 }
+  }
+
+  claim @open.size == old @open.size + count
+  claim every send in result { send.message is :reserve }
+  claim every placeholder, _ in old @open { @open.has(placeholder) }
+  claim every placeholder, _ in @open {
+    (old @open).has(placeholder)
+      or (placeholder.number >= old @placed and result.has(Send { placeholder, message: :reserve }))
+  }
+
   var sends = List<Send>()
-  for worker in @ledger.pools[pool].group.workers.sample(count, edit rng) {
+  for done, worker in @ledger.pools[pool].group.workers.sample(count, edit rng) {
+    invariant every at: Int {
+      @open_for(at) == (old self).open_for(at) + if at == pool { done } else { 0 }
+    }
+
+    invariant @open.size == old @open.size + done
+
     placeholder = Placeholder { scheduler: @scheduler, job: @job, number: @placed, worker }
     @placed += 1
     @open[placeholder] = Opening { pool }
@@ -114,6 +230,22 @@ fn Dispatch.place(edit self, pool: Size, count: Size, edit rng: Rng) -> List<Sen
 
 // A cancel isn't repeated. If it's lost, the worker calls back, and gets it as the answer.
 fn Dispatch.cancel_leftovers(edit self) -> List<Send> {
+  claim @open.is_empty() and @ledger.pools == old @ledger.pools
+  claim @probes == old @probes and @placed == old @placed
+  claim every send in result {
+    send.message is :cancel and (old @open).has(send.placeholder)
+  }
+
+  claim every placeholder, _ in old @open { result.has(Send { placeholder, message: :cancel }) }
+  claim every placeholder: Placeholder {
+    @ledger.answers.get(placeholder)
+      == if (old @open).has(placeholder) {
+        (old @ledger.answers).get(placeholder) else :nothing
+      } else {
+        (old @ledger.answers).get(placeholder)
+      }
+  }
+
   leftovers = @open.keys()
   @open = Map()
   for placeholder in leftovers { @ledger.cancel(placeholder) }

@@ -24,6 +24,8 @@ pub fn Pool.has_waiting(self) -> Bool {
   @first_waiting < @holders.size
 }
 
+pub spec fn Pool.waiting_count(self) -> Int { @holders.count(holder => holder is none) }
+
 // Gives the first waiting task to this placeholder, and returns its position.
 fn Pool.hand_out(edit self, placeholder: Placeholder) -> Int {
   proved require @has_waiting()
@@ -70,12 +72,23 @@ pub type Ledger {
     if @holder(slot) is some(placeholder) { @answers.get(placeholder) == :task(slot) }
   }
 
-  // A placeholder's answer never changes.
+  // A placeholder's answer never changes, and nor do the tasks.
+  claim every method {
+    @pools.size == old @pools.size
+      and every at, pool in @pools { pool.group == (old @pools)[at].group }
+  }
   claim every method {
     every placeholder, answer in old @answers { @answers.get(placeholder) == answer }
   }
 
-pub fn Ledger.new(groups: [Group]) -> Ledger { Ledger { pools: groups.map(group => Pool(group)) } }
+pub fn Ledger.new(groups: [Group]) -> Ledger {
+  claim result.answers.is_empty() and result.pools.size == groups.size
+  claim every at, pool in result.pools {
+    pool.group == groups[at] and pool.waiting_count() == groups[at].tasks.size
+  }
+
+  Ledger { pools: groups.map(group => Pool(group)) }
+}
 
 pub fn Ledger.task(self, slot: Slot) -> Task { @pools[slot.pool].group.tasks[slot.at] }
 
@@ -87,6 +100,21 @@ pub spec fn Ledger.holder(self, slot: Slot) -> Placeholder? {
 
 pub spec fn has_task_for(pool: Pool, worker: WorkerId) -> Bool {
   pool.group.workers.ids.has(worker) and any holder in pool.holders { holder is none }
+}
+
+pub spec fn is_best_answer(pools: [Pool], worker: WorkerId, answer: Answer) -> Bool {
+  match answer {
+    :nothing => every pool in pools { not has_task_for(pool, worker) }
+    :task(slot) => pools.get(slot.pool) is some(chosen)
+      and chosen.group.workers.ids.has(worker)
+      and slot.at < chosen.holders.size
+      and chosen.holders[slot.at] is none
+      and every pool in pools {
+        if has_task_for(pool, worker) {
+          chosen.group.workers.ids.size <= pool.group.workers.ids.size
+        }
+      }
+  }
 }
 
 // Of the pools with a task for this worker, finds the one that the fewest workers can run. The
@@ -124,16 +152,7 @@ pub fn Ledger.answer(edit self, placeholder: Placeholder) -> Answer {
   }
 
   // A first callback gets the most restricted task that's waiting and that the worker can run.
-  claim if not (old @answers).has(placeholder) {
-    match result {
-      :nothing => every pool in old @pools { not has_task_for(pool, placeholder.worker) }
-      :task(slot) => (old @pools)[slot.pool].holders[slot.at] is none and every pool in old @pools {
-        if has_task_for(pool, placeholder.worker) {
-          @pools[slot.pool].group.workers.ids.size <= pool.group.workers.ids.size
-        }
-      }
-    }
-  }
+  claim (old @answers).has(placeholder) or is_best_answer(old @pools, placeholder.worker, result)
 
   // The placeholder then holds that task, and no other task changes hands.
   claim every slot: Slot {
@@ -143,6 +162,17 @@ pub fn Ledger.answer(edit self, placeholder: Placeholder) -> Answer {
       } else {
         (old self).holder(slot)
       }
+  }
+
+  claim every other, _ in @answers { other == placeholder or (old @answers).has(other) }
+  claim every at, pool in @pools {
+    pool.waiting_count()
+      == (old @pools)[at].waiting_count()
+        - if result is :task(slot) and slot.pool == at and not (old @answers).has(placeholder) {
+          1
+        } else {
+          0
+        }
   }
 
   if @answers.get(placeholder) is some(earlier) { return earlier }
@@ -158,6 +188,7 @@ pub fn Ledger.answer(edit self, placeholder: Placeholder) -> Answer {
 // Makes sure that a placeholder with no answer yet is never given a task.
 pub fn Ledger.cancel(edit self, placeholder: Placeholder) {
   claim @answers.get(placeholder) == ((old @answers).get(placeholder) else :nothing)
+  claim every other, _ in @answers { other == placeholder or (old @answers).has(other) }
   claim @pools == old @pools
 
   if not @answers.has(placeholder) { @answers[placeholder] = :nothing }
@@ -169,6 +200,12 @@ pub fn Ledger.take_back(edit self, placeholder: Placeholder) -> Slot? {
   claim every slot: Slot {
     (result == slot) == ((old self).holder(slot) == placeholder)
       and @holder(slot) == if result == slot { none } else { (old self).holder(slot) }
+  }
+
+  claim identical(@answers, old @answers)
+  claim every at, pool in @pools {
+    pool.waiting_count()
+      == (old @pools)[at].waiting_count() + if result?.pool == at { 1 } else { 0 }
   }
 
   :task(slot) = try @answers.get(placeholder) else return none
