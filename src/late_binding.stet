@@ -1,0 +1,109 @@
+// Runs the schedulers and workers over the simulated network. This only carries events to nodes
+// and carries out their actions, so a node learns nothing that isn't in its own messages.
+import ./cluster { SchedulerId, WorkerId }
+import ./dispatch
+import ./experiment { Conditions, Score }
+import ./network { Network }
+import ./protocol { Placeholder, ToScheduler, ToWorker }
+import ./scheduler { Scheduler }
+import ./worker { Worker }
+import ./workload { JobId, Task, Workload }
+
+type Event =
+  | arrival(JobId)
+  | at_scheduler(Placeholder, dispatch.Event)
+  | at_worker(WorkerId, worker.Event)
+
+// What an onlooker sees. `copies` is 0 if the network loses the message, and 2 if it repeats it.
+pub type Happening =
+  | arrived(JobId)
+  | sent_to_worker(Placeholder, ToWorker, copies: Int)
+  | sent_to_scheduler(Placeholder, ToScheduler, copies: Int)
+  | started(WorkerId, Task)
+  | finished(WorkerId, Task)
+
+pub type Simulation {
+  workload: Frozen<Workload>,
+  conditions: Conditions,
+  schedulers: Map<SchedulerId, Scheduler> = Map(),  // Each is made when its first job arrives.
+  workers: List<Worker>,
+  pub readonly network: Network<Event>,
+  pub readonly score: Score,
+}
+
+pub fn Simulation.new(take workload: Frozen<Workload>, conditions: Conditions) -> Simulation {
+  var network = conditions.network<Event>()
+  for id, job in workload.jobs { network.schedule(job.arrival, :arrival(id)) }
+  workers = List.filled(workload.cluster.workers.size, Worker(conditions.timing()))
+  Simulation { score: Score(workload), workload, conditions, workers, network }
+}
+
+// Runs until nothing is left to happen, and shows each thing that does to `watch`.
+pub fn Simulation.run<E>(edit self, watch: fn(Duration, Happening) fails E) {
+  while @step() is some(happenings) {
+    for happening in happenings { watch(@network.now, happening) }
+  }
+}
+
+fn Simulation.step(edit self) -> List<Happening>? {
+  match try @network.next(@conditions.until) {
+    :arrival(job) => @submit(job)
+    :at_scheduler(placeholder, event) => {
+      @carry_out(@schedulers[placeholder.scheduler].handle(placeholder, event))
+    }
+    :at_worker(id, event) => @step_worker(id, event)
+  }
+}
+
+fn Simulation.submit(edit self, id: JobId) -> List<Happening> {
+  job = @workload.jobs[id]
+  edit node = @schedulers.get_or_insert_by(job.scheduler, () => {
+    rng = @conditions.rng_for(job.scheduler)
+    Scheduler(job.scheduler, @conditions.probes, @conditions.timing(), rng)
+  })
+
+  actions = node.submit(id, job.groups)
+  [Happening.arrived(id)] + @carry_out(actions)
+}
+
+fn Simulation.carry_out(edit self, actions: [scheduler.Action]) -> List<Happening> {
+  var happenings = List<Happening>()
+  for action in actions {
+    match action {
+      :send(placeholder, message) => {
+        copies = @network.send(:at_worker(placeholder.worker, :message(placeholder, message)))
+        happenings.push(:sent_to_worker(placeholder, message, copies))
+      }
+      :expect_reply(placeholder, after) => {
+        @network.schedule(after, :at_scheduler(placeholder, :reply_due))
+      }
+    }
+  }
+
+  happenings
+}
+
+fn Simulation.step_worker(edit self, id: WorkerId, event: worker.Event) -> List<Happening> {
+  var happenings = List<Happening>()
+  if event is :task_finished {
+    :running(task) = @workers[id].activity else panic("a worker runs a task until it's finished")
+    @score.finish(task, @network.now)
+    happenings.push(:finished(id, task))
+  }
+
+  for action in @workers[id].handle(event) {
+    match action {
+      :send(placeholder, message) => {
+        copies = @network.send(:at_scheduler(placeholder, :message(message)))
+        happenings.push(:sent_to_scheduler(placeholder, message, copies))
+      }
+      :set_alarm(after, alarm) => @network.schedule(after, :at_worker(id, :alarm(alarm)))
+      :start(_, task) => {
+        @network.schedule(task.duration, :at_worker(id, :task_finished))
+        happenings.push(:started(id, task))
+      }
+    }
+  }
+
+  happenings
+}

@@ -1,0 +1,77 @@
+// Workloads and conditions that several modules' tests share.
+import ./experiment { Conditions }
+import ./network { Faults }
+
+// Every message takes exactly 1ms, so completion times can be worked out by hand.
+pub const exact = Conditions {
+  faults: Faults { delay: 1ms, jitter: 0s, loss: 0.0, duplicates: 0.0 },
+  probes: 2,
+  wait: 10ms,
+  seed: 1,
+}
+
+type Few = Int where 1 <= it <= 4
+type Millis = Int where 0 <= it <= 60
+type Share = Int where 0 <= it <= 60
+
+pub table Kind | labels: List<Text> {
+  plain        | []
+  gpu          | ["gpu"]
+  ssd          | ["ssd"]
+  both         | ["gpu", "ssd"]
+}
+
+pub data Batch { count: Few, ms: Millis, needs: Kind }
+pub data SampleJob { arrival_ms: Millis, first: Batch, rest: List<Batch> }
+
+// A generated workload, on a generated network.
+pub data Sample {
+  schedulers: Few,
+  extra_workers: List<Kind>,
+  first_job: SampleJob,
+  other_jobs: List<SampleJob>,
+  probes: Few,
+  jitter_ms: Few,
+  loss: Share,
+  duplicates: Share,
+  seed: u32,
+}
+
+// Worker 0 has both labels, so that every task can run somewhere.
+pub fn Sample.workers(self) -> List<Kind> { [Kind.both] + @extra_workers }
+
+pub fn Sample.jobs(self) -> List<SampleJob> { [@first_job] + @other_jobs }
+
+// Returns what each of the job's tasks needs, by its number.
+pub fn SampleJob.needs(self) -> List<Kind> {
+  ([@first] + @rest).flat_map(batch => List.filled(batch.count, batch.needs))
+}
+
+pub fn Kind.meets(self, needs: Kind) -> Bool { needs is :plain or self is :both or self == needs }
+
+pub fn Sample.text(self) -> Text {
+  var text = "schedulers {@schedulers}\n"
+  for kind in @workers() { text += "workers 1 {kind.labels.join(" ")}\n" }
+  for id, job in @jobs() {
+    text += "job j{id} at {job.arrival_ms}ms"
+    for batch in [job.first] + job.rest {
+      text += " {batch.count}x{batch.ms}ms"
+      if batch.needs is not :plain { text += ":{batch.needs.labels.join(",")}" }
+    }
+
+    text += "\n"
+  }
+
+  text
+}
+
+pub fn Sample.conditions(self) -> Conditions {
+  faults = Faults {
+    delay: 500us,
+    jitter: (@jitter_ms - 1) * 2ms,
+    loss: F64(@loss),
+    duplicates: F64(@duplicates),
+  }
+
+  Conditions { faults, probes: @probes, wait: 10ms, seed: Int(@seed) }
+}
