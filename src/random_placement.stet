@@ -1,0 +1,78 @@
+// The baseline. As a job arrives, each task is sent to a random eligible worker, and waits in that
+// worker's queue. It has the same network as late binding, so a task is sent until it's confirmed.
+import random { Rng }
+import ./cluster { SchedulerId, WorkerId }
+import ./experiment { Conditions, Score }
+import ./network { Network }
+import ./workload { JobId, Task, Workload }
+
+type Event =
+  | arrival(JobId)
+  | reply_due(WorkerId, Task)
+  | confirmation(Task)
+  | delivery(WorkerId, Task)
+  | task_finished(Task)
+
+type Scheduler { rng: Rng, unconfirmed: Set<Task> = Set() }
+
+// Its queue is first come, first served, so all that matters is when that will be empty.
+type Worker { received: Set<Task> = Set(), free_at: Duration = 0s }
+
+pub type Simulation {
+  workload: Frozen<Workload>,
+  conditions: Conditions,
+  schedulers: Map<SchedulerId, Scheduler> = Map(),  // Each is made when its first job arrives.
+  workers: List<Worker>,
+  pub readonly network: Network<Event>,
+  pub readonly score: Score,
+}
+
+pub fn Simulation.new(take workload: Frozen<Workload>, conditions: Conditions) -> Simulation {
+  var network = conditions.network<Event>()
+  for id, job in workload.jobs { network.schedule(job.arrival, :arrival(id)) }
+  workers = List.filled(workload.cluster.workers.size, Worker {})
+  Simulation { score: Score(workload), workload, conditions, workers, network }
+}
+
+pub fn Simulation.run(edit self) {
+  while @network.next(@conditions.until) is some(event) {
+    match event {
+      :arrival(job) => @place(job)
+      :reply_due(worker, task) => {
+        if @scheduler_of(task.job).unconfirmed.has(task) { @send(worker, task) }
+      }
+      :confirmation(task) => @scheduler_of(task.job).unconfirmed.swap_remove(task)
+      :delivery(worker, task) => @deliver(worker, task)
+      :task_finished(task) => @score.finish(task, @network.now)
+    }
+  }
+}
+
+fn Simulation.scheduler_of(edit self, job: JobId) -> edit Scheduler {
+  id = @workload.jobs[job].scheduler
+  @schedulers.get_or_insert_by(id, () => Scheduler { rng: @conditions.rng_for(id) })
+}
+
+fn Simulation.place(edit self, job: JobId) {
+  for group in copy @workload.jobs[job].groups {
+    for task in group.tasks {
+      edit scheduler = @scheduler_of(job)
+      worker = group.workers.ids[scheduler.rng.below(group.workers.ids.size)]
+      scheduler.unconfirmed.add(task)
+      @send(worker, task)
+    }
+  }
+}
+
+fn Simulation.send(edit self, worker: WorkerId, task: Task) {
+  @network.send(:delivery(worker, task))
+  @network.schedule(@conditions.timing().retry, :reply_due(worker, task))
+}
+
+fn Simulation.deliver(edit self, id: WorkerId, task: Task) {
+  @network.send(:confirmation(task))
+  edit worker = @workers[id]
+  if not worker.received.add(task) { return }
+  worker.free_at = max(worker.free_at, @network.now) + task.duration
+  @network.schedule(worker.free_at - @network.now, :task_finished(task))
+}
