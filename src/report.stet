@@ -14,7 +14,7 @@ pub fn milliseconds(time: Duration) -> Text {
 
 pub fn each_job(jobs: [Job], late: Outcome, random: Outcome) -> Text {
   var rows: List<List<Text>> = [
-    ["job", "tasks", "arrival", "longest task", "late binding", "random"],
+    ["job", "tasks", "arrival ms", "longest task ms", "late binding ms", "random ms"],
   ]
   for id, job in jobs {
     rows.push([

@@ -4,7 +4,7 @@ import ./cluster { Cluster, Eligible, Labels, SchedulerId }
 
 const default_schedulers = 2
 
-pub type Count = Int where 1 <= it <= u32.max_value()
+pub type Count = Int where 1 <= it <= u32.max_value(), "must be from 1 to 4294967295"
 
 // A job's id is its position in the workload's `jobs`.
 pub type JobId = Int
