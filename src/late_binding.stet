@@ -7,7 +7,7 @@ import ./network { Network }
 import ./protocol { Placeholder, ToScheduler, ToWorker }
 import ./scheduler { Scheduler }
 import ./worker { Worker }
-import ./workload { JobId, Task, Workload }
+import ./workload { JobId, Silence, Task, Workload }
 
 type Event =
   | arrival(JobId)
@@ -19,6 +19,7 @@ pub type Happening =
   | arrived(JobId)
   | sent_to_worker(Placeholder, ToWorker, copies: Int)
   | sent_to_scheduler(Placeholder, ToScheduler, copies: Int)
+  | missed(Placeholder, ToScheduler)  // It reached a silent scheduler.
   | started(WorkerId, Task)
   | finished(WorkerId, Task)
 
@@ -46,13 +47,33 @@ pub fn Simulation.run<E>(edit self, watch: fn(Duration, Happening) fails E) {
 }
 
 fn Simulation.step(edit self) -> List<Happening>? {
-  match try @network.next(@conditions.until) {
-    :arrival(job) => @submit(job)
-    :at_scheduler(placeholder, event) => {
-      @carry_out(@schedulers[placeholder.scheduler].handle(placeholder, event))
+  next = try @network.next(@conditions.until)
+  match next {
+    :arrival(job) => match @workload.silence_at(@workload.jobs[job].scheduler, @network.now) {
+      none => return @submit(job)
+      some(silence) => @network.postpone(silence.end, next)
     }
-    :at_worker(id, event) => @step_worker(id, event)
+    :at_scheduler(placeholder, event) => match (@silence_of(placeholder), event) {
+      (none, _) => return @carry_out(@schedulers[placeholder.scheduler].handle(placeholder, event))
+      (some(_), :message(message)) => return [:missed(placeholder, message)]
+      (some(silence), :reply_due) => @network.postpone(silence.end, next)
+    }
+    :at_worker(id, event) => if not @is_futile(event) { return @step_worker(id, event) }
   }
+
+  []
+}
+
+fn Simulation.silence_of(self, placeholder: Placeholder) -> Silence? {
+  @workload.silence_at(placeholder.scheduler, @network.now)
+}
+
+// A worker would go on reporting to a scheduler that's gone for good. That can change nothing, and
+// it's left out so that the run ends.
+fn Simulation.is_futile(self, event: worker.Event) -> Bool {
+  event is :alarm(:report_again(placeholder, _))
+    and @silence_of(placeholder) is some(silence)
+    and silence.end is none
 }
 
 fn Simulation.submit(edit self, id: JobId) -> List<Happening> {

@@ -26,6 +26,18 @@ test "a job that's cut off has no completion time" {
   expect completions(text, Conditions { ..exact, until: 500ms }) == [13ms, none]
 }
 
+// The worker reaches the first of a's 100 placeholders at 1ms, and gives up at 11ms.
+test "a silent scheduler delays another's job by one wait, however many placeholders it left" {
+  text = "workers 1\njob a at 0s 50x10ms\njob b at 1ms 100ms\nsilence 0 from 1500us"
+  expect completions(text) == [none, 112ms]
+  expect completions("{text} to 1s") is [some(_), some(b)] and b == 112ms
+}
+
+test "a job that arrives at a silent scheduler starts when it's back" {
+  text = "workers 1\njob a at 5ms 100ms\nsilence 0 from 0s to 1s\nsilence 0 from 1s to 2s"
+  expect completions(text) == [2098ms]
+}
+
 // This checks what an onlooker sees against the sample itself, and not against the nodes' records.
 test "on a faulty network, every task runs once, on a free worker that suits it" (sample: Sample) {
   kinds = sample.workers()
@@ -49,10 +61,27 @@ test "on a faulty network, every task runs once, on a free worker that suits it"
     else => {}
   })
 
-  expect runs.all(job => job.all(count => count == 1))
-  expect simulation.score.completions().all(completion => completion is not none)
+  sample.check_runs(runs, simulation.score.completions())
 
-  // No placeholder is left anywhere.
-  expect simulation.workers.all(node => node.activity is :idle and node.queue.lanes.is_empty())
-  expect simulation.schedulers.all((_, node) => node.jobs.all((_, job) => job.open.is_empty()))
+  // No placeholder is left anywhere, unless its scheduler is gone.
+  for node in simulation.workers {
+    expect node.activity is :idle
+    expect node.queue.lanes.all((_, lane) => not sample.must_finish(lane[0].placeholder.job))
+  }
+
+  for _, node in simulation.schedulers {
+    expect node.jobs.all((id, job) => job.open.is_empty() or not sample.must_finish(id))
+  }
+}
+
+test "no worker waits for an answer for longer than the fixed wait" (sample: Sample) {
+  var simulation = simulation_of(sample.text(), sample.conditions())
+  var waiting_since = Map<Placeholder, Duration>()
+  while simulation.step() is not none {
+    now = simulation.network.now
+    for node in simulation.workers {
+      :waiting(placeholder) = node.activity else continue
+      expect now - waiting_since.get_or_insert(placeholder, now) <= 10ms
+    }
+  }
 }

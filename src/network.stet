@@ -48,6 +48,11 @@ pub fn Network.schedule(edit self, after: Duration, take event: E) {
   @added += 1
 }
 
+// Puts off a paused node's own event until it resumes. If it never does, the event never happens.
+pub fn Network.postpone(edit self, resumes: Duration?, take event: E) {
+  if resumes is some(time) { @schedule(time - @now, event) }
+}
+
 // Sends a message, whose arrival is this event. Returns how many copies of it will arrive.
 pub fn Network.send<E: Copy>(edit self, event: E) -> ignorable Int {
   from event

@@ -4,7 +4,7 @@ import random { Rng }
 import ./cluster { SchedulerId, WorkerId }
 import ./experiment { Conditions, Score }
 import ./network { Network }
-import ./workload { JobId, Task, Workload }
+import ./workload { JobId, Silence, Task, Workload }
 
 type Event =
   | arrival(JobId)
@@ -36,6 +36,11 @@ pub fn Simulation.new(take workload: Frozen<Workload>, conditions: Conditions) -
 
 pub fn Simulation.run(edit self) {
   while @network.next(@conditions.until) is some(event) {
+    if @silence_in_the_way(event) is some(silence) {
+      if event is not :confirmation(_) { @network.postpone(silence.end, event) }
+      continue
+    }
+
     match event {
       :arrival(job) => @place(job)
       :reply_due(worker, task) => {
@@ -46,6 +51,16 @@ pub fn Simulation.run(edit self) {
       :task_finished(task) => @score.finish(task, @network.now)
     }
   }
+}
+
+fn Simulation.silence_in_the_way(self, event: Event) -> Silence? {
+  job = match event {
+    :arrival(id) => id
+    :reply_due(_, task) | :confirmation(task) => task.job
+    :delivery(_, _) | :task_finished(_) => return none
+  }
+
+  @workload.silence_at(@workload.jobs[job].scheduler, @network.now)
 }
 
 fn Simulation.scheduler_of(edit self, job: JobId) -> edit Scheduler {

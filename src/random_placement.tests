@@ -18,6 +18,12 @@ test "each task's worker is drawn on its own, with equal chances" {
   expect counts.all(count => 900 < count < 1100) and counts.any(count => count != 1000)
 }
 
+test "a silent scheduler holds up its own jobs, but not tasks that it has already sent" {
+  text = "workers 1\njob a at 0s 10ms\njob b at 5ms via 0 10ms\nsilence 0 from 1ms"
+  expect run(text).score.completions() == [11ms, none]
+  expect run("{text} to 50ms").score.completions() == [11ms, 56ms]
+}
+
 test "on a faulty network, every task goes to one worker that suits it" (sample: Sample) {
   simulation = run(sample.text(), sample.conditions())
   needs = sample.jobs().map(job => job.needs())
@@ -29,6 +35,5 @@ test "on a faulty network, every task goes to one worker that suits it" (sample:
     }
   }
 
-  expect runs.all(job => job.all(count => count == 1))
-  expect simulation.score.completions().all(completion => completion is not none)
+  sample.check_runs(runs, simulation.score.completions())
 }

@@ -24,12 +24,15 @@ pub table Kind | labels: List<Text> {
 pub data Batch { count: Few, ms: Millis, needs: Kind }
 pub data SampleJob { arrival_ms: Millis, first: Batch, rest: List<Batch> }
 
+pub data Pause { scheduler: u8, start_ms: Millis, extra_ms: Millis, is_for_good: Bool }
+
 // A generated workload, on a generated network.
 pub data Sample {
   schedulers: Few,
   extra_workers: List<Kind>,
   first_job: SampleJob,
   other_jobs: List<SampleJob>,
+  pauses: List<Pause>,
   probes: Few,
   jitter_ms: Few,
   loss: Share,
@@ -49,6 +52,20 @@ pub fn SampleJob.needs(self) -> List<Kind> {
 
 pub fn Kind.meets(self, needs: Kind) -> Bool { needs is :plain or self is :both or self == needs }
 
+// Says whether a job's scheduler is never gone for good, so that the job has to finish.
+pub fn Sample.must_finish(self, job: Int) -> Bool {
+  not @pauses.any(pause => pause.is_for_good and pause.scheduler % @schedulers == job % @schedulers)
+}
+
+// Checks how often each task of each job ran.
+pub fn Sample.check_runs(self, runs: [List<Int>], completions: [Duration?]) {
+  for job, counts in runs {
+    expect counts.all(count => count <= 1)
+    expect (completions[job] is not none) == counts.all(count => count == 1)
+    if @must_finish(job) { expect completions[job] is not none }
+  }
+}
+
 pub fn Sample.text(self) -> Text {
   var text = "schedulers {@schedulers}\n"
   for kind in @workers() { text += "workers 1 {kind.labels.join(" ")}\n" }
@@ -60,6 +77,15 @@ pub fn Sample.text(self) -> Text {
     }
 
     text += "\n"
+  }
+
+  for pause in @pauses {
+    text += "silence {pause.scheduler % @schedulers} from {pause.start_ms}ms"
+    text += if pause.is_for_good {
+      "\n"
+    } else {
+      " to {pause.start_ms + 1 + pause.extra_ms * 3}ms\n"
+    }
   }
 
   text

@@ -18,15 +18,29 @@ pub data Group { workers: Frozen<Eligible>, tasks: List<Task> = [] }
 // Like every time in the program, `arrival` is measured from the start of the simulation.
 pub data Job { name: Text, arrival: Duration, scheduler: SchedulerId, groups: List<Group> }
 
+// A time when a scheduler does nothing and hears nothing. With no end, it's gone for good.
+pub data Silence { start: Duration, end: Duration? }
+
 pub data Workload {
   cluster: Cluster = Cluster {},
   schedulers: Count = default_schedulers,
   jobs: List<Job> = [],
+  silences: Map<SchedulerId, List<Silence>> = Map(),
 }
 
 pub data Invalid { message: Text }
 
 pub fn Job.task_count(self) -> Int { @groups.sum(group => group.tasks.size) }
+
+// Returns the silence that a scheduler is in at this time. Of several, it's the last to end.
+pub fn Workload.silence_at(self, scheduler: SchedulerId, now: Duration) -> Silence? {
+  (try @silences.get(scheduler))
+    .filter(
+      silence => silence.start <= now
+        and (silence.end is none or silence.end is some(end) and now < end)
+    )
+    .max_by(silence => (silence.end is none, silence.end else 0s))
+}
 
 type Parser {
   workload: Workload = Workload {},
@@ -51,11 +65,11 @@ fn Parser.read_line(edit self, words: [Str]) {
   match words {
     [] => {}
     ["schedulers", count] => {
-      @check_no_jobs_yet()
+      @check_cluster_may_change()
       @workload.schedulers = parse_count(count)
     }
     ["workers", count, ..] => {
-      @check_no_jobs_yet()
+      @check_cluster_may_change()
       @workload.cluster.workers.grow_by(parse_count(count), parse_labels(words[2..]))
     }
     ["job", name, "at", arrival, "via", scheduler, ..] => {
@@ -64,17 +78,23 @@ fn Parser.read_line(edit self, words: [Str]) {
     ["job", name, "at", arrival, ..] => {
       @add_job(name, parse_time(arrival), @workload.jobs.size % @workload.schedulers, words[4..])
     }
+    ["silence", scheduler, "from", start] => @add_silence(scheduler, parse_time(start), none)
+    ["silence", scheduler, "from", start, "to", end] => {
+      @add_silence(scheduler, parse_time(start), parse_time(end))
+    }
     ["schedulers", ..] => fail Invalid { message: "expected: schedulers COUNT" }
     ["workers", ..] => fail Invalid { message: "expected: workers COUNT [LABEL...]" }
     ["job", ..] => fail Invalid { message: "expected: job NAME at TIME [via SCHEDULER] TASKS..." }
-    else => fail Invalid { message: "a line begins with schedulers, workers or job" }
+    ["silence", ..] => fail Invalid { message: "expected: silence SCHEDULER from TIME [to TIME]" }
+    else => fail Invalid { message: "a line begins with schedulers, workers, job or silence" }
   }
 }
 
-// A job is checked against the cluster as it's read, so the cluster mustn't change afterward.
-fn Parser.check_no_jobs_yet(self) {
-  if not @workload.jobs.is_empty() {
-    fail Invalid { message: "schedulers and workers have to come before the jobs" }
+// Jobs and silences are checked against the cluster as they're read, so it mustn't change
+// afterward.
+fn Parser.check_cluster_may_change(self) {
+  if not (@workload.jobs.is_empty() and @workload.silences.is_empty()) {
+    fail Invalid { message: "schedulers and workers have to come first" }
   }
 }
 
@@ -102,6 +122,15 @@ fn Parser.add_job(edit self, name: Str, arrival: Duration, scheduler: SchedulerI
   }
 
   @workload.jobs.push(Job { name, arrival, scheduler, groups: groups.values() })
+}
+
+fn Parser.add_silence(edit self, scheduler: Str, start: Duration, end: Duration?) {
+  id = @parse_scheduler(scheduler)
+  if end is some(last) and last <= start {
+    fail Invalid { message: "a silence has to end after it begins" }
+  }
+
+  @workload.silences.get_or_insert(id, []).push(Silence { start, end })
 }
 
 fn Parser.workers_with(edit self, needs: Labels) -> Frozen<Eligible> {

@@ -8,6 +8,10 @@ const sample = """
   job second at 20ms via 2 10ms
   job third at 5ms 10ms
   job fourth at 5ms 10ms
+  silence 1 from 10ms to 30ms
+  silence 1 from 20ms to 40ms
+  silence 2 from 1s
+  silence 2 from 0s to 2s
   """
 
 test "a job's tasks are numbered in order, and grouped by what they need" {
@@ -24,6 +28,15 @@ test "jobs go to the schedulers in turn, unless they name one" {
     == [(0, 0ms), (2, 20ms), (2, 5ms), (0, 5ms)]
 }
 
+test "a silence includes its start and not its end" {
+  work = parse(sample)
+  expect work.silence_at(0, 10ms) is none and work.silence_at(1, 9ms) is none
+  expect work.silence_at(1, 10ms) == Silence { start: 10ms, end: 30ms }
+  expect work.silence_at(1, 20ms) == Silence { start: 20ms, end: 40ms }
+  expect work.silence_at(1, 40ms) is none
+  expect work.silence_at(2, 1s) == Silence { start: 1s, end: none }
+}
+
 fn complaint(text: Str) -> Text {
   _ = parse(text) catch problem { return problem.message }
   "accepted"
@@ -38,7 +51,7 @@ test "a mistake is reported with its line" {
   expect complaint("workers") == "line 1: expected: workers COUNT [LABEL...]"
   expect complaint("workers 1 gpu,ssd") == "line 1: a label can't be empty or have a comma"
   expect complaint("schedulers 1 2") == "line 1: expected: schedulers COUNT"
-  expect complaint("task a") == "line 1: a line begins with schedulers, workers or job"
+  expect complaint("task a") == "line 1: a line begins with schedulers, workers, job or silence"
   expect complaint_about("job a 1s")
     == "line 3: expected: job NAME at TIME [via SCHEDULER] TASKS..."
   expect complaint_about("job a at 0s") == "line 3: job a has no tasks"
@@ -54,7 +67,13 @@ test "a mistake is reported with its line" {
   expect complaint_about("job a at 0s 1s\njob a at 0s 1s")
     == "line 4: there's already a job named a"
   expect complaint_about("job a at 0s 1s\nworkers 1")
-    == "line 4: schedulers and workers have to come before the jobs"
+    == "line 4: schedulers and workers have to come first"
+  expect complaint_about("silence 1 from 0s\nschedulers 1")
+    == "line 4: schedulers and workers have to come first"
+  expect complaint_about("silence 1") == "line 3: expected: silence SCHEDULER from TIME [to TIME]"
+  expect complaint_about("silence 2 from 0s") == "line 3: 2 isn't a scheduler from 0 to 1"
+  expect complaint_about("silence 1 from 1s to 1s")
+    == "line 3: a silence has to end after it begins"
 }
 
 test "a task that no single worker can run is refused" {
