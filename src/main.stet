@@ -4,10 +4,11 @@ import cli
 import io
 import system
 import ./experiment { Conditions }
-import ./late_binding
+import ./late_binding { Happening }
 import ./network { ClockOverflow, Faults, Loss, Percent, Span }
 import ./random_placement
 import ./report { Outcome }
+import ./timeline
 import ./workload { Count, Workload }
 
 // Simulates the jobs in FILE, or in standard input, and compares their completion times under late
@@ -23,6 +24,7 @@ data Options {
   seed: Int = 1,              // the same seed gives the same run
   until: Span?,               // stop at this simulated time
   summary: Bool,              // leave out the line for each job
+  trace: Bool,                // first print every message and task of late binding
 }
 
 Options is cli.Cli {
@@ -55,9 +57,13 @@ fn read_workload(file: cli.File?) -> Workload {
   }
 }
 
-fn run_late_binding(work: Frozen<Workload>, conditions: Conditions) -> Outcome {
+fn run_late_binding<E>(
+  work: Frozen<Workload>,
+  conditions: Conditions,
+  watch: fn(Duration, Happening) fails E,
+) -> Outcome {
   var simulation = late_binding.Simulation(work, conditions)
-  simulation.run((_, _) => {})
+  simulation.run(watch)
   Outcome { completions: simulation.score.completions(), traffic: simulation.network.traffic }
 }
 
@@ -71,7 +77,11 @@ fn run(options: Options) {
   conditions = options.conditions()
   work = Frozen.of(read_workload(options.file))
   io.with_stdout(print => {
-    late = run_late_binding(work, conditions)
+    late = run_late_binding(work, conditions, (now, happening) => {
+      if options.trace { print(timeline.line(work.jobs, now, happening)) }
+    })
+
+    if options.trace { print("\n") }
     random = run_random_placement(work, conditions)
     if not options.summary { print("{report.each_job(work.jobs, late, random)}\n") }
     print(report.summary(late, random))

@@ -42,6 +42,40 @@ test "a run that can be worked out by hand" with scenarios {
   })
 }
 
+// The scheduler misses the first callback, and the worker gives up before it can repeat it.
+test "a trace shows each message and task" with scenarios {
+  input = "workers 1\njob a at 0s 5ms\nsilence 0 from 1ms to 4ms"
+  expected = """
+         0.000  scheduler 0 takes job a
+         0.000  scheduler 0 -> worker 0: reserve a/p0
+         1.000  worker 0 -> scheduler 0: queued a/p0
+         1.000  worker 0 -> scheduler 0: callback a/p0
+         2.000  scheduler 0 is silent, and misses: queued a/p0
+         2.000  scheduler 0 is silent, and misses: callback a/p0
+         3.500  worker 0 -> scheduler 0: gave up a/p0
+         4.000  scheduler 0 -> worker 0: cancel a/p0
+         4.000  scheduler 0 -> worker 0: reserve a/p1
+         4.500  scheduler 0 -> worker 0: noted a/p0
+         5.000  worker 0 -> scheduler 0: queued a/p1
+         5.000  worker 0 -> scheduler 0: callback a/p1
+         6.000  scheduler 0 -> worker 0: grant a/task0 for a/p1
+         7.000  worker 0 starts a/task0
+        12.000  worker 0 finishes a/task0
+    """
+  with_tool(() => {
+    output = run_command("{exact} --probes 1 --wait 2500us --trace", input).stdout
+    expect output.cut_text("\n\n").0 == expected
+  })
+}
+
+test "a trace marks faults, and doesn't change the run" with scenarios {
+  with_tool(() => {
+    traced = run_command("photos --loss 20 --duplicates 20 --trace").stdout
+    expect traced.contains(" (lost)\n") and traced.contains(" (repeated)\n")
+    expect traced.cut_text("\n\n").1 == run_command("photos --loss 20 --duplicates 20").stdout
+  })
+}
+
 test "the seed decides the run" with scenarios {
   with_tool(() => {
     first = run_command("photos --seed 5")
