@@ -120,6 +120,16 @@ pub fn Dispatch.handle(
     }
   }
 
+  // The placeholder that's first granted a task holds it, and the job's tasks never change.
+  claim every other, answer in @ledger.answers {
+    if answer is :task(slot) and not (old @ledger.answers).has(other) {
+      @ledger.holder(slot) == other
+    }
+  }
+
+  claim @ledger.pools.size == old @ledger.pools.size
+    and every at, pool in @ledger.pools { pool.group == (old @ledger.pools)[at].group }
+
   // A placeholder that's lost is closed, and another takes its place if its pool still needs one.
   claim if (old @open).get(placeholder) is some(opening)
       and (event is :message(:gave_up) or (event is :reply_due and not opening.is_confirmed)) {

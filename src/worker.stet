@@ -71,6 +71,7 @@ pub fn Worker.handle(edit self, event: Event) -> List<Action> {
       == (event == :message(placeholder, :grant(task)) and old @activity == :waiting(placeholder))
   }
 
+  claim result.count(action => action is :start(_, _)) <= 1
   claim every action in result {
     match action {
       :start(placeholder, task) => {
@@ -89,6 +90,11 @@ pub fn Worker.handle(edit self, event: Event) -> List<Action> {
   // So a placeholder starts at most one task, and none if the worker says that it gave up.
   claim every placeholder, stage in old @stages {
     if stage is :started | :canceled | :given_up { @stages.get(placeholder) == stage }
+  }
+
+  // It only knows of the placeholders that messages have named.
+  claim every placeholder, _ in @stages {
+    (old @stages).has(placeholder) or (event is :message(about, _) and about == placeholder)
   }
 
   actions = match event {
