@@ -1,0 +1,23 @@
+#!/bin/sh
+# Runs large workloads through the built program, $PROGRAM.
+set -eu
+
+# A million tasks keep 10,000 workers 80% busy, and one scheduler is silent for a tenth of a second.
+awk 'BEGIN {
+  print "schedulers 10"
+  print "workers 9000"
+  print "workers 1000 gpu"
+  print "silence 3 from 2s to 2.1s"
+  for (job = 0; job < 10000; job++) printf "job j%d at %dus 95x100ms 5x100ms:gpu\n", job, job * 1250
+}' > busy
+"$PROGRAM" busy --summary > out
+cat out
+grep -q 'jobs finished  *10000 of 10000  *10000 of 10000$' out
+
+# Late binding is at least three times as fast, and no job can beat its own tasks.
+awk '$1 == "mean" { is_fast = 100 < $3 && $3 * 3 < $4 } END { exit !is_fast }' out
+
+# One worker has a very long queue, and often gives up on its scheduler. That mustn't make each step
+# take time in proportion to the queue.
+printf 'workers 1\njob a at 0s 100000x10ms\n' | "$PROGRAM" --summary --loss 30 > out
+grep -q 'jobs finished  *1 of 1  *1 of 1$' out
