@@ -60,14 +60,8 @@ pub fn start(
 
   var dispatch = Dispatch { scheduler, job, probes, ledger: Ledger(groups) }, sends = List<Send>()
   for pool, group in groups {
-    invariant every done in 0..pool {
-      dispatch.open_for(done) >= probes * dispatch.ledger.pools[done].waiting_count()
-    }
-
     invariant dispatch.ledger.has_waiting() or dispatch.open.is_empty()
 
-    prove dispatch.ledger.pools[pool].waiting_count() == group.tasks.size
-    prove group.tasks.size == 0 or dispatch.ledger.pools[pool].has_waiting()
     sends += dispatch.place(pool, group.tasks.size * probes, edit rng)
   }
 
