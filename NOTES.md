@@ -14,3 +14,14 @@
 5. No task runs twice, and a worker runs one task at a time.
 6. No task is stranded: lost placeholders are replaced, so every job finishes unless its scheduler is gone for good.
 7. Leftover placeholders are canceled, and a canceled one is never given a task.
+
+## Other rules
+- Among equally restricted tasks, those whose labels appear first in the job's line go first, and tasks with the same labels go in order.
+- Placeholders for tasks with the same labels go to different workers, until every eligible worker has one. A replacement goes to any eligible worker.
+- A worker serves placeholders in the order that they arrived. Those that it passes over keep their places.
+- A node retries 1ms after the slowest possible round trip. A worker repeats a report that it gave up at doubling intervals, up to 16 times that long, so it may take that long to notice that a scheduler is back.
+- A silent scheduler is paused, and forgets nothing. Jobs that arrive meanwhile start when it's back, and the delay counts toward their times. No other scheduler takes them over.
+- Workers never fail.
+- A task that no single worker can run is refused when the workload is read, and so are two jobs with the same name.
+- Times are rounded down to a microsecond. A run that would pass the clock's end, at about 36,000 years, fails. A count is at most 4,294,967,295.
+- The summary's times only cover the jobs that finished both ways. A median or a percentile is the nearest rank, so it's always some job's time.
