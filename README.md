@@ -64,7 +64,7 @@ These hold for a node whatever it receives, in any order:
 - A repeated callback gets the same task, and uses up no other.
 - A task is only granted to a worker that has all of the labels that its group of tasks needs.
 - A first callback gets a waiting task of its job whenever the worker can run one, and no task that it could have had instead can run on fewer workers.
-- A worker sets an alarm for the fixed wait as it starts to wait for an answer, and stops waiting when that rings. It then waits for none of that scheduler's placeholders until a message from it arrives, and is never idle while it has placeholders from schedulers that it hasn't given up on.
+- A worker sets an alarm for the fixed wait as it starts to wait for an answer, and stops waiting when that rings. It then waits for none of that scheduler's placeholders until a message from it arrives, and is never idle while its queue has a placeholder from a scheduler that isn't being passed over in this way.
 - A worker runs one task at a time.
 - Every waiting task has at least `--probes` open placeholders at workers that can run it. One that's unconfirmed when its reply is due, or that its worker gives up, is replaced if its tasks are still waiting.
 - Once none of a job's tasks is waiting, a cancel is sent for each leftover placeholder. A canceled placeholder never gets a task.
@@ -74,8 +74,9 @@ No task runs twice. That's proved of one job's dispatcher and any number of work
 ## What's only tested
 - That every job finishes unless its scheduler is gone for good, and that no placeholder is left behind. This runs on generated workloads with up to 60% loss, and with silences.
 - Reading the workload, which includes giving each task its own number and grouping it by its labels.
-- Passing each event to the right node and job, and ringing alarms on time. The generated runs check the fixed wait, the constraints and the single run of each task from end to end.
-- The order of a worker's queue, the network's faults, random placement and the report.
+- Passing each event to the right node and job, carrying out its actions, and ringing alarms on time. The generated runs check the fixed wait, the constraints and the single run of each task from end to end.
+- That a worker keeps each placeholder in its queue, in order, and repeats lost callbacks and reports.
+- The network's faults, random placement and the report.
 
 ## The code
 The nodes' rules are in src/scheduler.stet (with dispatch.stet and ledger.stet, for one job) and src/worker.stet, and their messages are in src/protocol.stet. They use no clock or network: each takes an event and returns actions. src/late_binding.stet and src/random_placement.stet run the two experiments on src/network.stet.

@@ -53,7 +53,11 @@ pub fn start(
   probes: Count,
   edit rng: Rng,
 ) -> (Dispatch, List<Send>) {
-  claim result.0.is_in_order() and result.0.ledger.answers.is_empty()
+  claim result.0.is_in_order() and result.0.probes == probes and result.0.ledger.answers.is_empty()
+  claim result.0.ledger.pools.size == groups.size and every at, pool in result.0.ledger.pools {
+    pool.group == groups[at] and pool.waiting_count() == groups[at].tasks.size
+  }
+
   claim every placeholder, _ in result.0.open {
     result.1.has(Send { placeholder, message: :reserve })
   }
@@ -76,7 +80,7 @@ pub fn Dispatch.handle(
 ) -> List<Send> {
   require placeholder.number < @placed
   proved require @is_in_order()
-  claim @is_in_order()
+  claim @is_in_order() and @probes == old @probes
 
   // A callback is answered from the ledger, where an answer never changes.
   claim if event is :message(:callback) {

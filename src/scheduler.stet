@@ -44,6 +44,10 @@ fn with_alarms(sends: [Send], timing: Timing) -> List<Action> {
       and if send.message is :reserve { result.has(:expect_reply(send.placeholder, timing.retry)) }
   }
 
+  claim every action in result {
+    if action is :send(placeholder, message) { sends.has(Send { placeholder, message }) }
+  }
+
   var actions = List<Action>()
   for send in sends {
     actions.push(:send(send.placeholder, send.message))

@@ -1,4 +1,5 @@
 // The rules that a worker follows. It takes one event at a time, and returns what to do about it.
+import ./cluster { SchedulerId }
 import ./protocol { Placeholder, Timing, ToScheduler, ToWorker }
 import ./worker_queue { Queue }
 import ./workload { Task }
@@ -56,8 +57,14 @@ pub fn Worker.handle(edit self, event: Event) -> List<Action> {
       and result.has(:send(placeholder, :gave_up))
   }
 
-  claim every scheduler in old @queue.silent {
-    @queue.silent.has(scheduler) or (event is :message(about, _) and about.scheduler == scheduler)
+  // A scheduler counts as silent from when a wait for it runs out until its next message.
+  claim every scheduler: SchedulerId {
+    @queue.silent.has(scheduler) == match event {
+      :message(about, _) if about.scheduler == scheduler => false
+      :alarm(:give_up(about))
+        if about.scheduler == scheduler and old @activity == :waiting(about) => true
+      else => (old @queue.silent).has(scheduler)
+    }
   }
 
   claim @timing == old @timing
