@@ -15,6 +15,9 @@ pub data Conditions {
 
 // A node waits a little longer than any round trip, so it only retries after a real loss.
 pub fn Conditions.timing(self) -> Timing {
+  claim result.wait == @wait
+  claim result.retry == (@faults.delay + @faults.jitter) * 2 + 1ms
+
   Timing { retry: @faults.slowest_round_trip() + 1ms, wait: @wait }
 }
 

@@ -31,6 +31,8 @@ pub type Simulation {
   pub readonly network: Network<Event>,
   pub readonly score: Score,
 }
+  // Every worker's fixed wait is the one that the user asked for.
+  claim every node in @workers { node.timing.wait == @conditions.wait }
 
 pub fn Simulation.new(take workload: Frozen<Workload>, conditions: Conditions) -> Simulation {
   var network = conditions.network<Event>()

@@ -33,6 +33,12 @@ test "a silent scheduler delays another's job by one wait, however many placehol
   expect completions("{text} to 1s") is [some(_), some(b)] and b == 112ms
 }
 
+test "the worker waits for exactly as long as it was told to" {
+  wait = each(2001us, 9ms, 11ms, 250ms, 30s)
+  text = "workers 1\njob a at 0s 10ms\njob b at 1ms 100ms\nsilence 0 from 1500us"
+  expect completions(text, Conditions { ..exact, wait }) == [none, wait + 102ms]
+}
+
 test "a job that arrives at a silent scheduler starts when it's back" {
   text = "workers 1\njob a at 5ms 100ms\nsilence 0 from 0s to 1s\nsilence 0 from 1s to 2s"
   expect completions(text) == [2098ms]

@@ -34,6 +34,19 @@ Options is cli.Cli {
 data Failure { exit_code: u8, message: Text }
 
 fn Options.conditions(self) -> Conditions {
+  // No option is changed on its way to the run, and only a wait that's too short is refused.
+  claim fails == (@wait <= @delay * 2 + @jitter)
+  claim if succeeds {
+    result.probes == @probes
+      and result.wait == @wait
+      and result.seed == @seed
+      and result.until == @until
+      and result.faults.delay == @delay
+      and result.faults.jitter == @jitter
+      and identical(result.faults.loss, @loss)
+      and identical(result.faults.duplicates, @duplicates)
+  }
+
   faults = Faults { delay: @delay, jitter: @jitter, loss: @loss, duplicates: @duplicates }
 
   // Otherwise workers would give up on most answers, or on all of them, and the run might not end.

@@ -68,6 +68,19 @@ test "a trace shows each message and task" with scenarios {
   })
 }
 
+// The worker calls back at 1ms.
+test "--wait says when a worker gives up" with scenarios {
+  input = "workers 1\njob a at 0s 5ms\nsilence 0 from 1ms"
+  with_tool(() => {
+    for (option, time) in [("", "11.000"), ("--wait 2s", "2001.000")] {
+      lines =
+        run_command("{exact} --trace {option}", input).stdout.lines().map(line => Text(line.trim()))
+      expect lines.filter(line => line.contains("-> scheduler 0: gave up"))
+        == ["{time}  worker 0 -> scheduler 0: gave up a/p0"]
+    }
+  })
+}
+
 test "a trace marks faults, and doesn't change the run" with scenarios {
   with_tool(() => {
     traced = run_command("photos --loss 20 --duplicates 20 --trace").stdout
@@ -101,6 +114,9 @@ test "a bad option or a missing file exits with 2" with scenarios {
       == refusal(2, "--loss: must be at least 0 and less than 100 (see --help)")
     expect run_command("photos --probes 0")
       == refusal(2, "--probes: must be from 1 to 4294967295 (see --help)")
+    expect run_command("photos --delay 4ms --jitter 1999us").exit_code == 0
+    expect run_command("photos --delay 4ms --jitter 2ms")
+      == refusal(2, "--wait has to be longer than an average round trip, which is 10ms")
     expect run_command("photos --delay 5ms --jitter 0s")
       == refusal(2, "--wait has to be longer than an average round trip, which is 10ms")
   })
