@@ -18,3 +18,13 @@ test "a sample is spread as evenly as it can be" (seed: u8, count: u8) {
     expect count / 2 <= picked.count(each_picked => each_picked == worker) <= count / 2 + count % 2
   }
 }
+
+test "every eligible worker is as likely to be sampled as any other" {
+  everyone = mixed().eligible([]) else panic("any worker will do")
+  var rng = random.new(1), counts = [0; 4]
+  for _ in 0..2000 {
+    for worker in everyone.sample(2, edit rng) { counts[worker] += 1 }
+  }
+
+  expect counts.all(count => 900 < count < 1100)
+}

@@ -23,6 +23,8 @@ pub fn Conditions.timing(self) -> Timing {
 
 pub fn Conditions.network<E>(self) -> Network<E> { Network.new(@faults, random.stream(@seed, 0)) }
 
+// Each scheduler has its own stream, or they'd all sample the same workers. Stream 0 is the
+// network's.
 pub fn Conditions.rng_for(self, scheduler: SchedulerId) -> Rng {
   random.stream(@seed, 1 + scheduler)
 }

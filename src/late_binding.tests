@@ -44,6 +44,33 @@ test "a job that arrives at a silent scheduler starts when it's back" {
   expect completions(text) == [2098ms]
 }
 
+// Returns the workers that each job's placeholders are left with.
+fn sampled_workers(text: Str, conditions: Conditions = exact) -> Map<JobId, Set<WorkerId>> {
+  var simulation = simulation_of(text, conditions), sampled = Map<JobId, Set<WorkerId>>()
+  simulation.run((_, happening) => if happening is :sent_to_worker(placeholder, :reserve, _) {
+    sampled.get_or_insert(placeholder.job, Set()).add(placeholder.worker)
+  })
+
+  sampled
+}
+
+// Two independent samples of 100 of these workers have 10 in common, on average.
+test "each scheduler, each job and each seed has its own sample of workers" {
+  text = "schedulers 3\nworkers 1000\n"
+    + ["a", "b", "c", "d"].map(name => "job {name} at 0s 50x1ms\n").join("")
+  samples =
+    sampled_workers(text).values() + sampled_workers(text, Conditions { ..exact, seed: 2 }).values()
+  expect samples.map(sample => sample.size) == List.filled(8, 100)
+  for at, sample in samples {
+    for earlier in samples[..at] { expect sample.intersection(earlier).size < 30 }
+  }
+}
+
+test "a scheduler's sample doesn't depend on what the others are doing" {
+  alone = "workers 1000\njob a at 5ms via 1 50x1ms"
+  expect sampled_workers(alone)[0] == sampled_workers("{alone}\njob b at 0s via 0 500x1s")[0]
+}
+
 // This checks what an onlooker sees against the sample itself, and not against the nodes' records.
 test "on a faulty network, every task runs once, on a free worker that suits it" (sample: Sample) {
   kinds = sample.workers()

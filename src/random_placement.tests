@@ -18,6 +18,27 @@ test "each task's worker is drawn on its own, with equal chances" {
   expect counts.all(count => 900 < count < 1100) and counts.any(count => count != 1000)
 }
 
+// Two independent draws of 100 of these workers have about 9 in common, on average.
+test "each scheduler, each job and each seed draws its own workers" {
+  text = "schedulers 3\nworkers 1000\n"
+    + ["a", "b", "c", "d"].map(name => "job {name} at 0s 100x1ms\n").join("")
+  var draws = List<Set<WorkerId>>()
+  for seed in [1, 2] {
+    workers = run(text, Conditions { ..exact, seed }).workers
+    var by_job = List.filled(4, Set<WorkerId>())
+    for id, worker in workers {
+      for task in worker.received { by_job[task.job].add(id) }
+    }
+
+    draws += by_job
+  }
+
+  for at, draw in draws {
+    expect draw.size > 80
+    for earlier in draws[..at] { expect draw.intersection(earlier).size < 30 }
+  }
+}
+
 test "a silent scheduler holds up its own jobs, but not tasks that it has already sent" {
   text = "workers 1\njob a at 0s 10ms\njob b at 5ms via 0 10ms\nsilence 0 from 1ms"
   expect run(text).score.completions() == [11ms, none]
