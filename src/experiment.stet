@@ -1,7 +1,7 @@
 // What the two ways of placing tasks have in common: the conditions of a run, and how it's scored.
 import random { Rng }
 import ./cluster { SchedulerId }
-import ./network { Faults, Network }
+import ./network { Faults, Network, Span }
 import ./protocol { Timing }
 import ./workload { Count, Task, Workload }
 
@@ -10,7 +10,7 @@ pub data Conditions {
   probes: Count,
   wait: Duration,
   seed: Int,
-  until: Duration? = none,
+  until: Span? = none,
 }
 
 // A node waits a little longer than any round trip, so it only retries after a real loss.

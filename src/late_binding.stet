@@ -33,8 +33,12 @@ pub type Simulation {
 }
   // Every worker's fixed wait is the one that the user asked for.
   claim every node in @workers { node.timing.wait == @conditions.wait }
+  claim @network.is_within(@conditions.until)
+  claim every method { identical(@conditions, old @conditions) }
 
 pub fn Simulation.new(take workload: Frozen<Workload>, conditions: Conditions) -> Simulation {
+  claim identical(result.conditions, conditions)
+
   var network = conditions.network<Event>()
   for id, job in workload.jobs { network.schedule(job.arrival, :arrival(id)) }
   workers = List.filled(workload.cluster.workers.size, Worker(conditions.timing()))
@@ -43,6 +47,8 @@ pub fn Simulation.new(take workload: Frozen<Workload>, conditions: Conditions) -
 
 // Runs until nothing is left to happen, and shows each thing that does to `watch`.
 pub fn Simulation.run<E>(edit self, watch: fn(Duration, Happening) fails E) {
+  claim if succeeds { @network.is_over(@conditions.until) }
+
   while @step() is some(happenings) {
     for happening in happenings { watch(@network.now, happening) }
   }

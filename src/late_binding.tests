@@ -118,3 +118,7 @@ test "no worker waits for an answer for longer than the fixed wait" (sample: Sam
     }
   }
 }
+
+test "a time limit only leaves out the jobs that end after it" (sample: Sample) {
+  sample.check_until(conditions => completions(sample.text(), conditions))
+}

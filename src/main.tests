@@ -42,6 +42,21 @@ test "a run that can be worked out by hand" with scenarios {
   })
 }
 
+// The first job ends at 201ms under random placement, and at 205ms under late binding.
+test "--until cuts both columns off at the same time" with scenarios {
+  with_tool(() => {
+    for (until, late, random) in [
+      ("200999us", "unfinished", "unfinished"),
+      ("201ms", "unfinished", "201.000"),
+      ("205ms", "205.000", "201.000"),
+    ] {
+      lines = run_command("{exact} --until {until}", input: two_jobs).stdout.lines()
+      expect lines[1].words().list()[4..] == [late, random]
+      expect lines[2].words().list()[4..] == ["unfinished", "unfinished"]
+    }
+  })
+}
+
 // The scheduler misses the first callback, and the worker gives up before it can repeat it.
 test "a trace shows each message and task" with scenarios {
   input = "workers 1\njob a at 0s 5ms\nsilence 0 from 1ms to 4ms"

@@ -37,6 +37,21 @@ pub type Network<E> {
   pub readonly now: Duration = 0s,
   pub readonly traffic: Traffic = Traffic {},
 }
+  claim is_heap(@agenda.items(), is_earlier)
+
+  // The clock never passes an event that has yet to happen, and never goes back.
+  claim every entry in @agenda.items() { entry.time >= @now }
+  claim every method { @now >= old @now }
+
+// Says whether the clock is within a run's time limit, if it has one.
+pub spec fn Network.is_within(self, until: Duration?) -> Bool {
+  if until is some(last) { @now <= last } else { true }
+}
+
+// Says whether everything that's due within a run's time limit has happened.
+pub spec fn Network.is_over(self, until: Duration?) -> Bool {
+  every entry in @agenda.items() { until is some(last) and entry.time > last }
+}
 
 pub fn Network.new<E>(faults: Faults, take rng: Rng) -> Network<E> { Network { faults, rng } }
 
@@ -75,6 +90,10 @@ pub fn Network.send<E: Copy>(edit self, event: E) -> ignorable Int {
 
 // Moves the clock to the next event and returns it, unless there's none by `until`.
 pub fn Network.next(edit self, until: Duration?) -> E? {
+  claim if (old self).is_within(until) { @is_within(until) }
+  claim if succeeds { (result is none) == (old self).is_over(until) }
+  claim if succeeds and result is none { @is_over(until) }
+
   time = (try @agenda.peek()).time
   if until is some(last) and time > last { return none }
   if time >= end_of_time { fail ClockOverflow {} }

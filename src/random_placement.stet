@@ -26,8 +26,12 @@ pub type Simulation {
   pub readonly network: Network<Event>,
   pub readonly score: Score,
 }
+  claim @network.is_within(@conditions.until)
+  claim every method except [scheduler_of] { identical(@conditions, old @conditions) }
 
 pub fn Simulation.new(take workload: Frozen<Workload>, conditions: Conditions) -> Simulation {
+  claim identical(result.conditions, conditions)
+
   var network = conditions.network<Event>()
   for id, job in workload.jobs { network.schedule(job.arrival, :arrival(id)) }
   workers = List.filled(workload.cluster.workers.size, Worker {})
@@ -35,6 +39,8 @@ pub fn Simulation.new(take workload: Frozen<Workload>, conditions: Conditions) -
 }
 
 pub fn Simulation.run(edit self) {
+  claim if succeeds { @network.is_over(@conditions.until) }
+
   while @network.next(@conditions.until) is some(event) {
     if @silence_in_the_way(event) is some(silence) {
       if event is not :confirmation(_) { @network.postpone(silence.end, event) }

@@ -58,3 +58,7 @@ test "on a faulty network, every task goes to one worker that suits it" (sample:
 
   sample.check_runs(runs, simulation.score.completions())
 }
+
+test "a time limit only leaves out the jobs that end after it" (sample: Sample) {
+  sample.check_until(conditions => run(sample.text(), conditions).score.completions())
+}

@@ -66,6 +66,22 @@ pub fn Sample.check_runs(self, runs: [List<Int>], completions: [Duration?]) {
   }
 }
 
+// Checks that a time limit changes nothing but which jobs finish. It tries the moment that one of
+// them ends, and the moment before.
+pub fn Sample.check_until<E>(self, completions: fn(Conditions) -> List<Duration?> fails E) {
+  whole = completions(@conditions())
+  arrivals = @jobs().map(job => job.arrival_ms * 1ms)
+  chosen = Int(@seed) % whole.size
+  end = arrivals[chosen] + (whole[chosen] else 30ms)
+  for until in [end - 1us, end] {
+    cut = completions(Conditions { ..@conditions(), until })
+    for job, time in whole {
+      expect cut[job]
+        == if time is some(taken) and arrivals[job] + taken <= until { time } else { none }
+    }
+  }
+}
+
 pub fn Sample.text(self) -> Text {
   var text = "schedulers {@schedulers}\n"
   for kind in @workers() { text += "workers 1 {kind.labels.join(" ")}\n" }
