@@ -2,8 +2,9 @@
 // and when they're replaced or canceled.
 import random { Rng }
 import ./cluster { SchedulerId }
-import ./ledger { Ledger, Slot, is_best_answer }
+import ./ledger { Ledger }
 import ./protocol { Placeholder, ToScheduler, ToWorker }
+import ./scheduler_rules as rules
 import ./workload { Count, Group, JobId }
 
 pub type Event =
@@ -53,14 +54,8 @@ pub fn start(
   probes: Count,
   edit rng: Rng,
 ) -> (Dispatch, List<Send>) {
-  claim result.0.is_in_order() and result.0.probes == probes and result.0.ledger.answers.is_empty()
-  claim result.0.ledger.pools.size == groups.size and every at, pool in result.0.ledger.pools {
-    pool.group == groups[at] and pool.waiting_count() == groups[at].tasks.size
-  }
-
-  claim every placeholder, _ in result.0.open {
-    result.1.has(Send { placeholder, message: :reserve })
-  }
+  claim result.0.is_in_order() and result.0.probes == probes
+  claim rules.starts(result.0, groups, result.1)
 
   var dispatch = Dispatch { scheduler, job, probes, ledger: Ledger(groups) }, sends = List<Send>()
   for pool, group in groups {
@@ -80,73 +75,17 @@ pub fn Dispatch.handle(
 ) -> List<Send> {
   require placeholder.number < @placed
   proved require @is_in_order()
-  claim @is_in_order() and @probes == old @probes
-
-  // A callback is answered from the ledger, where an answer never changes.
-  claim if event is :message(:callback) {
-    match @ledger.answers.get(placeholder) {
-      some(:task(slot)) => result.has(Send { placeholder, message: :grant(@ledger.task(slot)) })
-      some(:nothing) => result.has(Send { placeholder, message: :cancel })
-      none => false
-    }
-  }
-
-  claim every earlier, answer in old @ledger.answers { @ledger.answers.get(earlier) == answer }
-  claim every send in result {
-    match send.message {
-      :grant(task) =>
-        @ledger.answers.get(send.placeholder) is some(:task(slot)) and task == @ledger.task(slot)
-      :cancel => @ledger.answers.get(send.placeholder) == :nothing
-      :reserve | :noted => true
-    }
-  }
-
-  // A first callback gets the most restricted task that it can, and a repeated one uses nothing up.
-  claim if event is :message(:callback) and @ledger.answers.get(placeholder) is some(answer) {
-    if (old @ledger.answers).has(placeholder) {
-      @ledger.pools == old @ledger.pools
-    } else {
-      is_best_answer(old @ledger.pools, placeholder.worker, answer)
-    }
-  }
-
-  // A task stays with its placeholder until that one's worker says that it gave up.
-  claim every slot: Slot {
-    if (old @ledger).holder(slot) is some(holder) {
-      @ledger.holder(slot)
-        == if holder == placeholder and event is :message(:gave_up) { none } else { holder }
-    }
-  }
-
-  // The placeholder that's first granted a task holds it, and the job's tasks never change.
-  claim every other, answer in @ledger.answers {
-    if answer is :task(slot) and not (old @ledger.answers).has(other) {
-      @ledger.holder(slot) == other
-    }
-  }
-
-  claim @ledger.pools.size == old @ledger.pools.size
-    and every at, pool in @ledger.pools { pool.group == (old @ledger.pools)[at].group }
-
-  // A placeholder that's lost is closed, and another takes its place if its pool still needs one.
-  claim if (old @open).get(placeholder) is some(opening)
-      and (event is :message(:gave_up) or (event is :reply_due and not opening.is_confirmed)) {
-    not @open.has(placeholder)
-      and if @ledger.pools[opening.pool].has_waiting() {
-        @open_for(opening.pool) == (old self).open_for(opening.pool)
-      }
-  }
-
-  // Workers are told of each placeholder that's left, and of each leftover that's canceled.
-  claim every other, _ in @open {
-    (old @open).has(other) or result.has(Send { placeholder: other, message: :reserve })
-  }
-
-  claim every other, _ in old @open {
-    other == placeholder
-      or @open.has(other)
-      or result.has(Send { placeholder: other, message: :cancel })
-  }
+  claim @is_in_order()
+  claim rules.keeps_the_job(old self, self)
+  claim rules.answers_a_callback(self, placeholder, event, result)
+  claim rules.keeps_its_answers(old self, self)
+  claim rules.only_sends_its_answers(self, result)
+  claim rules.gives_the_best_task_once(old self, self, placeholder, event)
+  claim rules.records_each_holder(old self, self)
+  claim rules.keeps_each_holder(old self, self, placeholder, event)
+  claim rules.replaces_what_is_lost(old self, self, placeholder, event)
+  claim rules.reserves_what_it_opens(old self, self, result)
+  claim rules.cancels_what_it_closes(old self, self, placeholder, result)
 
   match event {
     :message(:queued) => {

@@ -33,6 +33,10 @@ pub type Simulation {
 }
   // Every worker's fixed wait is the one that the user asked for.
   claim every node in @workers { node.timing.wait == @conditions.wait }
+
+  // Every scheduler goes by its own number, and leaves as many placeholders as were asked for.
+  claim every id, node in @schedulers { node.id == id and node.probes == @conditions.probes }
+
   claim @network.is_within(@conditions.until)
   claim every method { identical(@conditions, old @conditions) }
 

@@ -1,0 +1,154 @@
+// What has to be true each time that a scheduler acts. These functions are only for claims, which
+// are made of one job's Dispatch, and again of the Scheduler that the simulator calls.
+//
+// `was` and `now` are a job before and after an event, and `sends` are the messages that were sent.
+import ./dispatch { Dispatch, Event, Send }
+import ./ledger { Slot, is_best_answer }
+import ./protocol { Placeholder, ToWorker }
+import ./workload { Group }
+
+// A new job has all of its tasks waiting, and workers are told of each of its placeholders.
+pub spec fn starts(job: Dispatch, groups: [Group], sends: [Send]) -> Bool {
+  job.ledger.answers.is_empty()
+    and job.ledger.pools.size == groups.size
+    and (every at, pool in job.ledger.pools {
+      pool.group == groups[at] and pool.waiting_count() == groups[at].tasks.size
+    })
+    and every placeholder, _ in job.open { tells(sends, placeholder, :reserve) }
+}
+
+// These are the rules for every later event.
+pub spec fn all_hold(
+  was: Dispatch,
+  now: Dispatch,
+  placeholder: Placeholder,
+  event: Event,
+  sends: [Send],
+) -> Bool {
+  keeps_the_job(was, now)
+    and answers_a_callback(now, placeholder, event, sends)
+    and keeps_its_answers(was, now)
+    and only_sends_its_answers(now, sends)
+    and gives_the_best_task_once(was, now, placeholder, event)
+    and records_each_holder(was, now)
+    and keeps_each_holder(was, now, placeholder, event)
+    and replaces_what_is_lost(was, now, placeholder, event)
+    and reserves_what_it_opens(was, now, sends)
+    and cancels_what_it_closes(was, now, placeholder, sends)
+}
+
+pub spec fn tells(sends: [Send], placeholder: Placeholder, message: ToWorker) -> Bool {
+  sends.has(Send { placeholder, message })
+}
+
+pub spec fn keeps_the_job(was: Dispatch, now: Dispatch) -> Bool {
+  now.probes == was.probes
+    and now.ledger.pools.size == was.ledger.pools.size
+    and every at, pool in now.ledger.pools { pool.group == was.ledger.pools[at].group }
+}
+
+// A callback is answered from the ledger,
+pub spec fn answers_a_callback(
+  now: Dispatch,
+  placeholder: Placeholder,
+  event: Event,
+  sends: [Send],
+) -> Bool {
+  if event is :message(:callback) {
+    match now.ledger.answers.get(placeholder) {
+      some(:task(slot)) => tells(sends, placeholder, :grant(now.ledger.task(slot)))
+      some(:nothing) => tells(sends, placeholder, :cancel)
+      none => false
+    }
+  }
+}
+
+// where an answer never changes,
+pub spec fn keeps_its_answers(was: Dispatch, now: Dispatch) -> Bool {
+  every earlier, answer in was.ledger.answers { now.ledger.answers.get(earlier) == answer }
+}
+
+// and no worker is ever told anything else.
+pub spec fn only_sends_its_answers(now: Dispatch, sends: [Send]) -> Bool {
+  every send in sends {
+    match send.message {
+      :grant(task) => now.ledger.answers.get(send.placeholder) is some(:task(slot))
+        and task == now.ledger.task(slot)
+      :cancel => now.ledger.answers.get(send.placeholder) == :nothing
+      :reserve | :noted => true
+    }
+  }
+}
+
+// A first callback gets the most restricted task that it can, and a repeated one uses nothing up.
+pub spec fn gives_the_best_task_once(
+  was: Dispatch,
+  now: Dispatch,
+  placeholder: Placeholder,
+  event: Event,
+) -> Bool {
+  if event is :message(:callback) and now.ledger.answers.get(placeholder) is some(answer) {
+    if was.ledger.answers.has(placeholder) {
+      now.ledger.pools == was.ledger.pools
+    } else {
+      is_best_answer(was.ledger.pools, placeholder.worker, answer)
+    }
+  }
+}
+
+// The placeholder that's first granted a task holds it,
+pub spec fn records_each_holder(was: Dispatch, now: Dispatch) -> Bool {
+  every other, answer in now.ledger.answers {
+    if answer is :task(slot) and not was.ledger.answers.has(other) {
+      now.ledger.holder(slot) == other
+    }
+  }
+}
+
+// until its worker says that it gave up.
+pub spec fn keeps_each_holder(
+  was: Dispatch,
+  now: Dispatch,
+  placeholder: Placeholder,
+  event: Event,
+) -> Bool {
+  every slot: Slot {
+    if was.ledger.holder(slot) is some(holder) {
+      now.ledger.holder(slot)
+        == if holder == placeholder and event is :message(:gave_up) { none } else { holder }
+    }
+  }
+}
+
+// A placeholder that's lost is closed, and another takes its place if its pool still needs one.
+pub spec fn replaces_what_is_lost(
+  was: Dispatch,
+  now: Dispatch,
+  placeholder: Placeholder,
+  event: Event,
+) -> Bool {
+  if was.open.get(placeholder) is some(opening)
+      and (event is :message(:gave_up) or (event is :reply_due and not opening.is_confirmed)) {
+    not now.open.has(placeholder)
+      and if now.ledger.pools[opening.pool].has_waiting() {
+        now.open_for(opening.pool) == was.open_for(opening.pool)
+      }
+  }
+}
+
+// Workers are told of each placeholder that's left,
+pub spec fn reserves_what_it_opens(was: Dispatch, now: Dispatch, sends: [Send]) -> Bool {
+  every other, _ in now.open { was.open.has(other) or tells(sends, other, :reserve) }
+}
+
+// and of each leftover that's canceled.
+pub spec fn cancels_what_it_closes(
+  was: Dispatch,
+  now: Dispatch,
+  placeholder: Placeholder,
+  sends: [Send],
+) -> Bool {
+  every other, _ in was.open {
+    other == placeholder or now.open.has(other) or tells(sends, other, :cancel)
+  }
+}
