@@ -18,15 +18,17 @@ pub data Send { placeholder: Placeholder, message: ToWorker }
 pub data Opening { pool: Size, is_confirmed: Bool = false }
 
 pub type Dispatch {
-  scheduler: SchedulerId,
-  job: JobId,
+  pub readonly scheduler: SchedulerId,
+  pub readonly job: JobId,
   pub readonly probes: Count,  // This many placeholders are left for each task.
   pub readonly ledger: Ledger,
   pub readonly open: Map<Placeholder, Opening> = Map(),  // These may still call back for a task.
   pub readonly placed: Int = 0,
 }
   claim every placeholder, opening in @open {
-    placeholder.number < @placed
+    placeholder.scheduler == @scheduler
+      and placeholder.job == @job
+      and placeholder.number < @placed
       and opening.pool < @ledger.pools.size
       and @ledger.pools[opening.pool].group.workers.ids.has(placeholder.worker)
   }
@@ -55,11 +57,15 @@ pub fn start(
   edit rng: Rng,
 ) -> (Dispatch, List<Send>) {
   claim result.0.is_in_order() and result.0.probes == probes
+  claim result.0.scheduler == scheduler and result.0.job == job
   claim rules.starts(result.0, groups, result.1)
 
   var dispatch = Dispatch { scheduler, job, probes, ledger: Ledger(groups) }, sends = List<Send>()
   for pool, group in groups {
     invariant dispatch.ledger.has_waiting() or dispatch.open.is_empty()
+    invariant every at in 0..groups.size {
+      dispatch.open_for(at) == if at < pool { groups[at].tasks.size * probes } else { 0 }
+    }
 
     sends += dispatch.place(pool, group.tasks.size * probes, edit rng)
   }
@@ -81,11 +87,15 @@ pub fn Dispatch.handle(
   claim rules.keeps_its_answers(old self, self)
   claim rules.only_sends_its_answers(self, result)
   claim rules.gives_the_best_task_once(old self, self, placeholder, event)
+  claim rules.only_gives_to_the_caller(old self, self, placeholder, event, result)
   claim rules.records_each_holder(old self, self)
   claim rules.keeps_each_holder(old self, self, placeholder, event)
+  claim rules.only_workers_confirm(old self, self, placeholder, event)
   claim rules.replaces_what_is_lost(old self, self, placeholder, event)
   claim rules.reserves_what_it_opens(old self, self, result)
-  claim rules.cancels_what_it_closes(old self, self, placeholder, result)
+  claim rules.cancels_what_it_closes(old self, self, placeholder, event, result)
+  claim rules.only_cancels_for_a_reason(old self, self, placeholder, event)
+  claim rules.notes_each_report(placeholder, event, result)
 
   match event {
     :message(:queued) => {
@@ -146,16 +156,19 @@ fn Dispatch.replace(edit self, placeholder: Placeholder, edit rng: Rng) -> List<
 
 fn Dispatch.place(edit self, pool: Size, count: Size, edit rng: Rng) -> List<Send> {
   claim identical(@ledger, old @ledger) and @probes == old @probes and @placed >= old @placed
+  claim @scheduler == old @scheduler and @job == old @job
   claim every at: Int {
     @open_for(at) == (old self).open_for(at) + if at == pool { count } else { 0 }
   }
 
   claim @open.size == old @open.size + count
-  claim every send in result { send.message is :reserve }
-  claim every placeholder, _ in old @open { @open.has(placeholder) }
-  claim every placeholder, _ in @open {
+  claim every send in result { send.message is :reserve and @open.has(send.placeholder) }
+  claim every placeholder, opening in old @open { @open.get(placeholder) == opening }
+  claim every placeholder, opening in @open {
     (old @open).has(placeholder)
-      or (placeholder.number >= old @placed and result.has(Send { placeholder, message: :reserve }))
+      or (placeholder.number >= old @placed
+        and not opening.is_confirmed
+        and result.has(Send { placeholder, message: :reserve }))
   }
 
   var sends = List<Send>()
@@ -179,6 +192,7 @@ fn Dispatch.place(edit self, pool: Size, count: Size, edit rng: Rng) -> List<Sen
 fn Dispatch.cancel_leftovers(edit self) -> List<Send> {
   claim @open.is_empty() and @ledger.pools == old @ledger.pools
   claim @probes == old @probes and @placed == old @placed
+  claim @scheduler == old @scheduler and @job == old @job
   claim every send in result {
     send.message is :cancel and (old @open).has(send.placeholder)
   }

@@ -19,6 +19,7 @@ pub type Scheduler {
   pub readonly jobs: Map<JobId, Dispatch> = Map(),
 }
   claim every _, job in @jobs { job.is_in_order() and job.probes == @probes }
+  claim every id, job in @jobs { job.job == id and job.scheduler == @id }
   claim every method {
     @id == old @id and @probes == old @probes and @timing == old @timing
   }

@@ -7,14 +7,20 @@ import ./ledger { Slot, is_best_answer }
 import ./protocol { Placeholder, ToWorker }
 import ./workload { Group }
 
-// A new job has all of its tasks waiting, and workers are told of each of its placeholders.
+// A new job has all of its tasks waiting, with exactly their share of placeholders. Workers are
+// told of each of those, and of nothing else.
 pub spec fn starts(job: Dispatch, groups: [Group], sends: [Send]) -> Bool {
   job.ledger.answers.is_empty()
     and job.ledger.pools.size == groups.size
     and (every at, pool in job.ledger.pools {
-      pool.group == groups[at] and pool.waiting_count() == groups[at].tasks.size
+      pool.group == groups[at]
+        and pool.waiting_count() == groups[at].tasks.size
+        and job.open_for(at) == groups[at].tasks.size * job.probes
     })
-    and every placeholder, _ in job.open { tells(sends, placeholder, :reserve) }
+    and (every send in sends { send.message is :reserve and job.open.has(send.placeholder) })
+    and every placeholder, opening in job.open {
+      tells(sends, placeholder, :reserve) and not opening.is_confirmed
+    }
 }
 
 // These are the rules for every later event.
@@ -30,11 +36,15 @@ pub spec fn all_hold(
     and keeps_its_answers(was, now)
     and only_sends_its_answers(now, sends)
     and gives_the_best_task_once(was, now, placeholder, event)
+    and only_gives_to_the_caller(was, now, placeholder, event, sends)
     and records_each_holder(was, now)
     and keeps_each_holder(was, now, placeholder, event)
+    and only_workers_confirm(was, now, placeholder, event)
     and replaces_what_is_lost(was, now, placeholder, event)
     and reserves_what_it_opens(was, now, sends)
-    and cancels_what_it_closes(was, now, placeholder, sends)
+    and cancels_what_it_closes(was, now, placeholder, event, sends)
+    and only_cancels_for_a_reason(was, now, placeholder, event)
+    and notes_each_report(placeholder, event, sends)
 }
 
 pub spec fn tells(sends: [Send], placeholder: Placeholder, message: ToWorker) -> Bool {
@@ -42,7 +52,10 @@ pub spec fn tells(sends: [Send], placeholder: Placeholder, message: ToWorker) ->
 }
 
 pub spec fn keeps_the_job(was: Dispatch, now: Dispatch) -> Bool {
-  now.probes == was.probes
+  now.scheduler == was.scheduler
+    and now.job == was.job
+    and now.probes == was.probes
+    and now.placed >= was.placed
     and now.ledger.pools.size == was.ledger.pools.size
     and every at, pool in now.ledger.pools { pool.group == was.ledger.pools[at].group }
 }
@@ -96,6 +109,29 @@ pub spec fn gives_the_best_task_once(
   }
 }
 
+// Binding is late: a task is only granted in reply to a callback, and only a first one takes a
+// task.
+pub spec fn only_gives_to_the_caller(
+  was: Dispatch,
+  now: Dispatch,
+  placeholder: Placeholder,
+  event: Event,
+  sends: [Send],
+) -> Bool {
+  (every send in sends {
+    if send.message is :grant(_) {
+      send.placeholder == placeholder and event is :message(:callback)
+    }
+  })
+    and every slot: Slot {
+      if was.ledger.holder(slot) is none and now.ledger.holder(slot) is some(holder) {
+        holder == placeholder
+          and event is :message(:callback)
+          and not was.ledger.answers.has(holder)
+      }
+    }
+}
+
 // The placeholder that's first granted a task holds it,
 pub spec fn records_each_holder(was: Dispatch, now: Dispatch) -> Bool {
   every other, answer in now.ledger.answers {
@@ -120,6 +156,20 @@ pub spec fn keeps_each_holder(
   }
 }
 
+// A placeholder counts as confirmed exactly when its worker has said that it's queued.
+pub spec fn only_workers_confirm(
+  was: Dispatch,
+  now: Dispatch,
+  placeholder: Placeholder,
+  event: Event,
+) -> Bool {
+  every other, opening in now.open {
+    opening.is_confirmed
+      == (was.open.get(other)?.is_confirmed == true
+        or (other == placeholder and event is :message(:queued)))
+  }
+}
+
 // A placeholder that's lost is closed, and another takes its place if its pool still needs one.
 pub spec fn replaces_what_is_lost(
   was: Dispatch,
@@ -141,14 +191,41 @@ pub spec fn reserves_what_it_opens(was: Dispatch, now: Dispatch, sends: [Send]) 
   every other, _ in now.open { was.open.has(other) or tells(sends, other, :reserve) }
 }
 
-// and of each leftover that's canceled.
+// and of each one that's closed, unless it was just given a task or its worker gave it up.
 pub spec fn cancels_what_it_closes(
   was: Dispatch,
   now: Dispatch,
   placeholder: Placeholder,
+  event: Event,
   sends: [Send],
 ) -> Bool {
   every other, _ in was.open {
-    other == placeholder or now.open.has(other) or tells(sends, other, :cancel)
+    now.open.has(other)
+      or tells(sends, other, :cancel)
+      or (other == placeholder
+        and (event is :message(:gave_up) or now.ledger.answers.get(other) is some(:task(_))))
   }
+}
+
+// While tasks are waiting, a placeholder is only canceled if it's lost or calls back in vain.
+pub spec fn only_cancels_for_a_reason(
+  was: Dispatch,
+  now: Dispatch,
+  placeholder: Placeholder,
+  event: Event,
+) -> Bool {
+  every other, answer in now.ledger.answers {
+    if answer is :nothing and not was.ledger.answers.has(other) and now.ledger.has_waiting() {
+      other == placeholder and match event {
+        :message(:callback) | :message(:gave_up) => true
+        :message(:queued) => false
+        :reply_due => was.open.get(other)?.is_confirmed == false
+      }
+    }
+  }
+}
+
+// A worker that gave up passes over this scheduler's placeholders until it gets this reply.
+pub spec fn notes_each_report(placeholder: Placeholder, event: Event, sends: [Send]) -> Bool {
+  tells(sends, placeholder, :noted) == (event is :message(:gave_up))
 }
