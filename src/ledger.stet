@@ -30,6 +30,7 @@ pub spec fn Pool.waiting_count(self) -> Int { @holders.count(holder => holder is
 fn Pool.hand_out(edit self, placeholder: Placeholder) -> Int {
   proved require @has_waiting()
   claim 0 <= result < @holders.size and (old @holders)[result] is none
+  claim every earlier in 0..result { (old @holders)[earlier] is not none }
   claim @holders == (old @holders).with_item_at(result, placeholder)
   claim @group == old @group
 
@@ -109,11 +110,18 @@ pub spec fn is_best_answer(pools: [Pool], worker: WorkerId, answer: Answer) -> B
       and chosen.group.workers.ids.has(worker)
       and slot.at < chosen.holders.size
       and chosen.holders[slot.at] is none
-      and every pool in pools {
-        if has_task_for(pool, worker) {
-          chosen.group.workers.ids.size <= pool.group.workers.ids.size
-        }
-      }
+      and (every earlier in 0..slot.at { chosen.holders[earlier] is not none })
+      and is_most_restricted(pools, worker, slot.pool)
+  }
+}
+
+// No pool with a task for this worker can run on fewer workers, or on as few and comes earlier.
+pub spec fn is_most_restricted(pools: [Pool], worker: WorkerId, chosen: Int) -> Bool {
+  0 <= chosen < pools.size and every at, pool in pools {
+    if has_task_for(pool, worker) {
+      pools[chosen].group.workers.ids.size < pool.group.workers.ids.size
+        or (pools[chosen].group.workers.ids.size == pool.group.workers.ids.size and chosen <= at)
+    }
   }
 }
 
@@ -122,11 +130,7 @@ pub spec fn is_best_answer(pools: [Pool], worker: WorkerId, answer: Answer) -> B
 fn most_restricted(pools: [Pool], worker: WorkerId) -> Size? {
   claim (result is none) == every pool in pools { not has_task_for(pool, worker) }
   claim if result is some(chosen) {
-    chosen < pools.size and has_task_for(pools[chosen], worker) and every pool in pools {
-      if has_task_for(pool, worker) {
-        pools[chosen].group.workers.ids.size <= pool.group.workers.ids.size
-      }
-    }
+    is_most_restricted(pools, worker, chosen) and has_task_for(pools[chosen], worker)
   }
 
   var best: Size? = none

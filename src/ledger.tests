@@ -29,6 +29,13 @@ test "the most restricted task goes first, and equal ones go in order" {
   expect List.filled_by(5, number => ledger.ask(3, number)) == [3, 1, 2, 0, none]
 }
 
+test "of two groups that are equally restricted, the one that's named first goes first" {
+  for tasks in ["1s:gpu 1s:gpu,ssd 1s:gpu", "1s:gpu,ssd 1s:gpu 1s:ssd,gpu"] {
+    var ledger = ledger_of(tasks)
+    expect List.filled_by(3, number => ledger.ask(3, number)) == [0, 2, 1]
+  }
+}
+
 test "restriction counts workers, and not labels" {
   text = "workers 2 a b c\nworkers 1 a b\njob a at 0s 1s:a,b 1s:c"
   var ledger = Ledger(workload.parse(text).jobs[0].groups)
