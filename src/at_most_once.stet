@@ -1,42 +1,44 @@
 // A proof that no task runs twice. It isn't part of the command.
 //
-// It joins one job's real Dispatch to real Workers by the worst possible network. Any event may
-// happen at any node, at any time and any number of times, with two exceptions: nobody hears of a
-// grant for this job, or that a worker gave up, unless that was sent.
-import random { Rng }
-import ./cluster { WorkerId }
-import ./dispatch { Dispatch }
-import ./ledger { Slot }
+// It joins real Schedulers, with any jobs, to real Workers by the worst possible network. Any event
+// may happen at the node that its placeholder names, at any time and any number of times, with two
+// exceptions: nobody hears of a grant, or that a worker gave up, unless that was sent.
+import random
+import ./cluster { SchedulerId, WorkerId }
+import ./dispatch
+import ./ledger { Ledger, Slot }
 import ./protocol { Placeholder, Timing }
+import ./scheduler { Scheduler }
 import ./worker { Worker }
 import ./workload { Count, Group, JobId, Task }
 
 pub data Run { slot: Slot, task: Task, placeholder: Placeholder }
 
 pub type System {
-  job: JobId,
-  dispatch: Dispatch,
+  schedulers: List<Scheduler>,
   workers: List<Worker>,
   grants: Map<Placeholder, Task> = Map(),
   give_ups: Set<Placeholder> = Set(),
   pub readonly runs: List<Run> = [],
 }
-  // Each run is of a different one of the job's tasks.
+  // Each run is of a different task.
   claim every later in 0..@runs.size {
-    every earlier in 0..later { @runs[earlier].slot != @runs[later].slot }
+    every earlier in 0..later { not is_same_task(@runs[earlier], @runs[later]) }
   }
 
   // That's because a placeholder that has run its task holds it for good,
   claim every run in @runs {
-    @dispatch.ledger.holder(run.slot) == run.placeholder
-      and @dispatch.ledger.task(run.slot) == run.task
+    ledger_of(@schedulers, run.placeholder) is some(book)
+      and book.holder(run.slot) == run.placeholder
+      and book.task(run.slot) == run.task
       and stage(@workers, run.placeholder) == :started
   }
 
   // since a granted task is only taken back from a worker that says it gave up,
-  claim every placeholder, answer in @dispatch.ledger.answers {
-    if answer is :task(slot) {
-      @dispatch.ledger.holder(slot) == placeholder or @give_ups.has(placeholder)
+  claim every placeholder: Placeholder {
+    if ledger_of(@schedulers, placeholder) is some(book)
+        and book.answers.get(placeholder) is some(:task(slot)) {
+      book.holder(slot) == placeholder or @give_ups.has(placeholder)
     }
   }
 
@@ -44,53 +46,80 @@ pub type System {
   claim every placeholder in @give_ups { stage(@workers, placeholder) == :given_up }
 
   // Each node only says and hears what fits its records.
-  claim every placeholder, task in @grants {
-    @dispatch.ledger.answers.get(placeholder) is some(:task(slot))
-      and @dispatch.ledger.task(slot) == task
-  }
+  claim every placeholder, task in @grants { is_granted(@schedulers, placeholder, task) }
 
   claim every id, node in @workers {
     every placeholder, _ in node.stages { placeholder.worker == id }
   }
-  claim @dispatch.is_in_order()
+
+spec fn is_same_task(a: Run, b: Run) -> Bool {
+  a.placeholder.scheduler == b.placeholder.scheduler
+    and a.placeholder.job == b.placeholder.job
+    and a.slot == b.slot
+}
+
+spec fn ledger_of(schedulers: [Scheduler], placeholder: Placeholder) -> Ledger? {
+  (try (try schedulers.get(placeholder.scheduler)).jobs.get(placeholder.job)).ledger
+}
+
+spec fn is_granted(schedulers: [Scheduler], placeholder: Placeholder, task: Task) -> Bool {
+  ledger_of(schedulers, placeholder) is some(book)
+    and book.answers.get(placeholder) is some(:task(slot))
+    and book.pools[slot.pool].group.tasks[slot.at] == task
+}
 
 spec fn stage(workers: [Worker], placeholder: Placeholder) -> worker.Stage? {
   (try workers.get(placeholder.worker)).stages.get(placeholder)
 }
 
 pub fn System.new(
-  job: JobId,
-  groups: [Group],
-  probes: Count,
+  schedulers: Size,
   workers: Size,
+  probes: Count,
   timing: Timing,
-  edit rng: Rng,
+  seed: Int,
 ) -> System {
-  (started, _) = dispatch.start(0, job, groups, probes, edit rng)
-  System { job, dispatch: started, workers: List.filled(workers, Worker(timing)) }
+  var nodes = List<Scheduler>()
+  for id in 0..schedulers {
+    invariant every node in nodes { node.jobs.is_empty() }
+
+    nodes.push(Scheduler(id, probes, timing, random.stream(seed, id)))
+  }
+
+  System { schedulers: nodes, workers: List.filled(workers, Worker(timing)) }
 }
 
-pub fn System.at_scheduler(
-  edit self,
-  placeholder: Placeholder,
-  event: dispatch.Event,
-  edit rng: Rng,
-) {
-  if placeholder.number >= @dispatch.placed { return }
+// A new job only sends `reserve`, which a worker may hear anyway.
+pub fn System.submit(edit self, id: SchedulerId, job: JobId, groups: [Group]) {
+  _ = @schedulers[id].submit(job, groups)
+}
+
+pub fn System.at_scheduler(edit self, placeholder: Placeholder, event: dispatch.Event) {
   if event is :message(:gave_up) and not @give_ups.has(placeholder) { return }
 
-  for send in @dispatch.handle(placeholder, event, edit rng) {
-    if send.message is :grant(task) { @grants[send.placeholder] = task }
+  actions = @schedulers[placeholder.scheduler].handle(placeholder, event)
+  prove every action in actions {
+    if action is :send(to, :grant(task)) {
+      scheduler.sends_in(actions).has(dispatch.Send { placeholder: to, message: :grant(task) })
+    }
+  }
+
+  prove every action in actions {
+    if action is :send(to, :grant(task)) { is_granted(@schedulers, to, task) }
+  }
+
+  prove every to, task in @grants { is_granted(@schedulers, to, task) }
+  for action in actions {
+    invariant every to, task in @grants { is_granted(@schedulers, to, task) }
+
+    if action is :send(to, :grant(task)) { @grants[to] = task }
   }
 }
 
-// The event may be about any job, since a worker serves other schedulers too.
 pub fn System.at_worker(edit self, id: WorkerId, event: worker.Event) {
   if event is :message(placeholder, message) {
     if placeholder.worker != id { return }
-    if message is :grant(task) and placeholder.job == @job and @grants.get(placeholder) != task {
-      return
-    }
+    if message is :grant(task) and @grants.get(placeholder) != task { return }
   }
 
   actions = @workers[id].handle(event)
@@ -100,9 +129,9 @@ pub fn System.at_worker(edit self, id: WorkerId, event: worker.Event) {
 
   // A worker starts at most one task for an event, so the first is the only one.
   prove actions.count(action => action is :start(_, _)) <= 1
-  if actions.first_where(action => action is :start(_, _)) is some(:start(placeholder, task))
-      and placeholder.job == @job {
-    :task(slot) = @dispatch.ledger.answers[placeholder] else panic("it was granted a task")
+  if actions.first_where(action => action is :start(_, _)) is some(:start(placeholder, task)) {
+    answer = @schedulers[placeholder.scheduler].jobs[placeholder.job].ledger.answers[placeholder]
+    :task(slot) = answer else panic("it was granted a task")
     @runs.push(Run { slot, task, placeholder })
   }
 }
