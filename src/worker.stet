@@ -30,16 +30,38 @@ pub type Worker {
   pub readonly timing: Timing,
   pub readonly activity: Activity = :idle,
   pub readonly stages: Map<Placeholder, Stage> = Map(),
-  pub readonly queue: Queue = Queue(),   // A canceled placeholder stays here until it's reached.
-  unreported: Set<Placeholder> = Set(),  // These were given up, and the scheduler may not know.
+  pub readonly queue: Queue = Queue(),  // A canceled placeholder stays here until it's reached.
+
+  // These were given up, and the scheduler may not know.
+  pub readonly unreported: Set<Placeholder> = Set(),
 }
   claim if @activity is :waiting(placeholder) { @stages.get(placeholder) == :called }
   claim every placeholder in @unreported { @stages.get(placeholder) == :given_up }
+
+  // No placeholder is forgotten. Until it's final, it's either in the queue or being waited for.
+  claim every placeholder, stage in @stages {
+    if stage is :queued { @queue.has(placeholder) }
+  }
+  claim every placeholder, stage in @stages {
+    if stage is :called { @activity == :waiting(placeholder) }
+  }
+
+  // A scheduler that's passed over is still being sent a report, so its return will be noticed.
+  claim every scheduler in @queue.silent {
+    any placeholder in @unreported { placeholder.scheduler == scheduler }
+  }
 
 pub fn Worker.new(timing: Timing) -> Worker { Worker { timing } }
 
 pub spec fn Worker.is_silent(self, placeholder: Placeholder) -> Bool {
   @queue.silent.has(placeholder.scheduler)
+}
+
+// Says whether these actions report giving up, and set an alarm to do so again.
+pub spec fn reports(actions: [Action], placeholder: Placeholder) -> Bool {
+  actions.has(:send(placeholder, :gave_up)) and any action in actions {
+    action is :set_alarm(_, :report_again(about, _)) and about == placeholder
+  }
 }
 
 pub fn Worker.handle(edit self, event: Event) -> List<Action> {
@@ -69,6 +91,25 @@ pub fn Worker.handle(edit self, event: Event) -> List<Action> {
 
   claim @timing == old @timing
 
+  // A callback is repeated for as long as the wait lasts, and a report until it's noted.
+  claim if @activity is :waiting(placeholder)
+      and (@activity != old @activity or event == :alarm(:call_again(placeholder))) {
+    result.has(:send(placeholder, :callback))
+      and result.has(:set_alarm(@timing.retry, :call_again(placeholder)))
+  }
+
+  claim every placeholder in old @unreported {
+    @unreported.has(placeholder) == (event != :message(placeholder, :noted))
+  }
+
+  claim if event is :alarm(:give_up(placeholder)) and old @activity == :waiting(placeholder) {
+    @unreported.has(placeholder) and reports(result, placeholder)
+  }
+
+  claim if event is :alarm(:report_again(placeholder, _)) and @unreported.has(placeholder) {
+    reports(result, placeholder)
+  }
+
   // A worker is never idle while a scheduler that isn't silent has a placeholder in its queue.
   claim if @activity is :idle { not @queue.has_ready() }
 
@@ -86,7 +127,9 @@ pub fn Worker.handle(edit self, event: Event) -> List<Action> {
       }
       :send(placeholder, :callback) => @activity == :waiting(placeholder)
       :send(placeholder, :gave_up) => @stages.get(placeholder) == :given_up
-      :send(_, :queued) | :set_alarm(_, _) => true
+      :send(placeholder, :queued) => event == :message(placeholder, :reserve)
+      :set_alarm(after, :give_up(_)) => after == @timing.wait
+      :set_alarm(_, _) => true
     }
   }
 
@@ -103,6 +146,30 @@ pub fn Worker.handle(edit self, event: Event) -> List<Action> {
   claim every placeholder, _ in @stages {
     (old @stages).has(placeholder) or (event is :message(about, _) and about == placeholder)
   }
+
+  // A placeholder only moves forward, and only for a reason. One that's canceled is never waited
+  // for.
+  claim every placeholder, stage in @stages {
+    (old @stages).get(placeholder) == stage or match stage {
+      :queued => event == :message(placeholder, :reserve) and not (old @stages).has(placeholder)
+      :called =>
+        (old @stages).get(placeholder) == :queued or event == :message(placeholder, :reserve)
+      :started => event is :message(about, :grant(_)) and about == placeholder
+      :canceled => event == :message(placeholder, :cancel)
+      :given_up => event == :alarm(:give_up(placeholder)) and old @activity == :waiting(placeholder)
+    }
+  }
+
+  claim every placeholder, _ in old @stages { @stages.has(placeholder) }
+  claim if event is :message(placeholder, :reserve) {
+    @stages.has(placeholder) and result.has(:send(placeholder, :queued))
+  }
+
+  claim if event is :message(placeholder, :cancel) {
+    @stages.get(placeholder) is some(:started | :canceled | :given_up)
+  }
+
+  claim if event is :task_finished { @activity is not :running(_) }
 
   actions = match event {
     :message(placeholder, message) => @receive(placeholder, message)

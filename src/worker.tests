@@ -41,6 +41,16 @@ test "repeated messages don't run a task again" {
   expect worker.handle(:message(a1, :grant(task))) == []
 }
 
+test "placeholders are served in order, and a repeated one keeps its place" {
+  var worker = worker_with([a1, b, a2, b])
+  for placeholder in [a1, b, a2] {
+    expect worker.activity == :waiting(placeholder)
+    _ = worker.handle(:message(placeholder, :cancel))
+  }
+
+  expect worker.activity == :idle
+}
+
 test "a canceled placeholder is skipped, even if the cancel overtook it" {
   var worker = worker_with([a1, a2])
   expect worker.handle(:message(a2, :cancel)) == []

@@ -22,7 +22,19 @@ pub spec fn Queue.has_ready(self) -> Bool {
   any scheduler, _ in @lanes { not @silent.has(scheduler) }
 }
 
+pub spec fn Queue.has(self, placeholder: Placeholder) -> Bool {
+  @lanes.get(placeholder.scheduler) is some(lane)
+    and any entry in lane.items() { entry.placeholder == placeholder }
+}
+
 pub fn Queue.push(edit self, placeholder: Placeholder) {
+  claim @has(placeholder)
+  claim every other: Placeholder {
+    if (old self).has(other) { @has(other) }
+  }
+
+  claim identical(@silent, old @silent)
+
   entry = Entry { arrival: @arrivals, placeholder }
   @lanes.get_or_insert(placeholder.scheduler, Deque()).push_back(entry)
   @arrivals += 1
@@ -38,6 +50,11 @@ pub fn Queue.pop(edit self) -> Placeholder? {
   claim match result {
     some(placeholder) => not @silent.has(placeholder.scheduler)
     none => not @has_ready()
+  }
+
+  // No other placeholder is dropped.
+  claim every other: Placeholder {
+    if (old self).has(other) { @has(other) or result == other }
   }
 
   scheduler = try @oldest_ready_lane()
