@@ -1,4 +1,5 @@
-import ./samples { Sample, exact }
+import ./onlooker { Onlooker }
+import ./samples { Sample, SmallSample, exact }
 import ./workload
 
 fn simulation_of(text: Str, conditions: Conditions) -> Simulation {
@@ -105,6 +106,31 @@ test "on a faulty network, every task runs once, on a free worker that suits it"
   for _, node in simulation.schedulers {
     expect node.jobs.all((id, job) => job.open.is_empty() or not sample.must_finish(id))
   }
+}
+
+test "the most restricted task goes first, and every leftover is sent a cancel" (
+  sample: SmallSample,
+) {
+  var simulation = simulation_of(sample.text(), sample.conditions()), onlooker = Onlooker(sample)
+  while simulation.step() is some(happenings) { onlooker.watch(happenings) }
+}
+
+test "a worker stops calling back once a cancel has reached it" (sample: Sample) {
+  conditions = sample.conditions()
+  var simulation = simulation_of(sample.text(), conditions)
+  var canceled_by = Map<Placeholder, Duration>()
+  simulation.run((now, happening) => match happening {
+    :sent_to_worker(placeholder, :cancel, copies) if copies > 0 => {
+      _ = canceled_by.get_or_insert(
+        placeholder,
+        now + conditions.faults.delay + conditions.faults.jitter,
+      )
+    }
+    :sent_to_scheduler(placeholder, :callback, _) => {
+      if canceled_by.get(placeholder) is some(latest) { expect now <= latest }
+    }
+    else => {}
+  })
 }
 
 test "no worker waits for an answer for longer than the fixed wait" (sample: Sample) {

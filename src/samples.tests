@@ -40,6 +40,10 @@ pub data Sample {
   seed: u32,
 }
 
+// This is for tests that do a lot of work at each event.
+pub type SmallSample = Sample
+  where it.other_jobs.size <= 12 and it.jobs().all(job => job.rest.size <= 12)
+
 // Worker 0 has both labels, so that every task can run somewhere.
 pub fn Sample.workers(self) -> List<Kind> { [Kind.both] + @extra_workers }
 
