@@ -1,3 +1,4 @@
+import ./network { Traffic }
 import ./onlooker { Onlooker }
 import ./samples { Sample, SmallSample, exact }
 import ./workload
@@ -140,8 +141,86 @@ test "no worker waits for an answer for longer than the fixed wait" (sample: Sam
     now = simulation.network.now
     for node in simulation.workers {
       :waiting(placeholder) = node.activity else continue
-      expect now - waiting_since.get_or_insert(placeholder, now) <= 10ms
+      expect now - waiting_since.get_or_insert(placeholder, now) <= sample.wait.time
     }
+  }
+}
+
+// A message that was already on its way can start one more wait, so that's allowed for.
+test "a whole silence costs a worker at most one wait" (sample: SmallSample) {
+  conditions = sample.conditions()
+  var simulation = simulation_of(sample.text(), conditions)
+  var blocked = Map<(WorkerId, Int), Duration>()  // This is kept for each worker and pause.
+  loop {
+    start = simulation.network.now
+    awaited = simulation.workers.filter_map(node => if node.activity is :waiting(placeholder) {
+      placeholder
+    } else {
+      none
+    })
+
+    if simulation.step() is none { break }
+    for placeholder in awaited {
+      for at, pause in sample.pauses {
+        if pause.scheduler % sample.schedulers == placeholder.scheduler {
+          blocked.get_or_insert((placeholder.worker, at), 0s) += pause.overlap(
+            start, simulation.network.now,
+          )
+        }
+      }
+    }
+  }
+
+  for _, time in blocked {
+    expect time <= conditions.wait + conditions.faults.delay + conditions.faults.jitter
+  }
+}
+
+test "a scheduler takes its own jobs as soon as it can, and does nothing while it's silent" (
+  sample: SmallSample,
+) {
+  jobs = sample.jobs()
+  var simulation = simulation_of(sample.text(), sample.conditions())
+  simulation.run((now, happening) => match happening {
+    :arrived(job) => {
+      var due = jobs[job].arrival_ms * 1ms
+      while due <= now and sample.is_silent(sample.scheduler_of(job), due) { due += 1ms }
+      expect now == due
+    }
+    :sent_to_worker(placeholder, _, _) => {
+      expect placeholder.scheduler == sample.scheduler_of(placeholder.job)
+      expect not sample.is_silent(placeholder.scheduler, now)
+    }
+    :missed(placeholder, _) => { expect sample.is_silent(placeholder.scheduler, now) }
+    else => {}
+  })
+}
+
+test "the times and the traffic that are reported are those that were seen" (sample: SmallSample) {
+  jobs = sample.jobs()
+  durations = jobs.map(job => job.durations())
+  var simulation = simulation_of(sample.text(), sample.conditions())
+  var started_at = Map<WorkerId, (Task, Duration)>()
+  var ends = List.filled(jobs.size, List<Duration>())
+  var copies_sent = List<Int>()
+  simulation.run((now, happening) => match happening {
+    :sent_to_worker(_, _, copies) | :sent_to_scheduler(_, _, copies) => copies_sent.push(copies)
+    :started(id, task) => started_at[id] = (task, now)
+    :finished(id, task) => {
+      expect started_at.swap_remove(id) == (task, now - durations[task.job][task.number])
+      ends[task.job].push(now - jobs[task.job].arrival_ms * 1ms)
+    }
+    :arrived(_) | :missed(_, _) => {}
+  })
+
+  for job, time in simulation.score.completions() {
+    expect time == if ends[job].size == durations[job].size { ends[job].max() } else { none }
+  }
+
+  expect simulation.network.traffic == Traffic {
+    sent: copies_sent.size,
+    lost: copies_sent.count(copies => copies == 0),
+    duplicated: copies_sent.count(copies => copies == 2),
   }
 }
 

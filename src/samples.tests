@@ -21,8 +21,14 @@ pub table Kind | labels: List<Text> {
   both         | ["gpu", "ssd"]
 }
 
+pub table Wait | time: Duration {
+  usual        | 10ms
+  short        | 7500us
+  long         | 45ms
+}
+
 pub data Batch { count: Few, ms: Millis, needs: Kind }
-pub data SampleJob { arrival_ms: Millis, first: Batch, rest: List<Batch> }
+pub data SampleJob { arrival_ms: Millis, via: u8?, first: Batch, rest: List<Batch> }
 
 pub data Pause { scheduler: u8, start_ms: Millis, extra_ms: Millis, is_for_good: Bool }
 
@@ -34,6 +40,7 @@ pub data Sample {
   other_jobs: List<SampleJob>,
   pauses: List<Pause>,
   probes: Few,
+  wait: Wait,
   jitter_ms: Few,
   loss: Share,
   duplicates: Share,
@@ -42,12 +49,24 @@ pub data Sample {
 
 // This is for tests that do a lot of work at each event.
 pub type SmallSample = Sample
-  where it.other_jobs.size <= 12 and it.jobs().all(job => job.rest.size <= 12)
+  where it.other_jobs.size <= 12
+    and it.pauses.size <= 12
+    and it.jobs().all(job => job.rest.size <= 12)
 
 // Worker 0 has both labels, so that every task can run somewhere.
 pub fn Sample.workers(self) -> List<Kind> { [Kind.both] + @extra_workers }
 
 pub fn Sample.jobs(self) -> List<SampleJob> { [@first_job] + @other_jobs }
+
+pub fn Sample.scheduler_of(self, job: Int) -> Int {
+  via = if job == 0 { @first_job.via } else { @other_jobs[job - 1].via }
+  (via.map(named => Int(named)) else job) % @schedulers
+}
+
+// Returns how long each of the job's tasks takes, by its number.
+pub fn SampleJob.durations(self) -> List<Duration> {
+  ([@first] + @rest).flat_map(batch => List.filled(batch.count, batch.ms * 1ms))
+}
 
 // Returns what each of the job's tasks needs, by its number.
 pub fn SampleJob.needs(self) -> List<Kind> {
@@ -58,7 +77,25 @@ pub fn Kind.meets(self, needs: Kind) -> Bool { needs is :plain or self is :both 
 
 // Says whether a job's scheduler is never gone for good, so that the job has to finish.
 pub fn Sample.must_finish(self, job: Int) -> Bool {
-  not @pauses.any(pause => pause.is_for_good and pause.scheduler % @schedulers == job % @schedulers)
+  not @pauses.any(
+    pause => pause.is_for_good and pause.scheduler % @schedulers == @scheduler_of(job)
+  )
+}
+
+fn Pause.end_ms(self) -> Int { @start_ms + 1 + @extra_ms * 3 }
+
+fn Pause.covers(self, now: Duration) -> Bool {
+  @start_ms * 1ms <= now and (@is_for_good or now < @end_ms() * 1ms)
+}
+
+// Returns how much of the time from `start` to `end` is in this pause.
+pub fn Pause.overlap(self, start: Duration, end: Duration) -> Duration {
+  last = if @is_for_good { end } else { min(end, @end_ms() * 1ms) }
+  max(last - max(start, @start_ms * 1ms), 0s)
+}
+
+pub fn Sample.is_silent(self, scheduler: Int, now: Duration) -> Bool {
+  @pauses.any(pause => pause.scheduler % @schedulers == scheduler and pause.covers(now))
 }
 
 // Checks how often each task of each job ran.
@@ -91,6 +128,7 @@ pub fn Sample.text(self) -> Text {
   for kind in @workers() { text += "workers 1 {kind.labels.join(" ")}\n" }
   for id, job in @jobs() {
     text += "job j{id} at {job.arrival_ms}ms"
+    if job.via is some(named) { text += " via {named % @schedulers}" }
     for batch in [job.first] + job.rest {
       text += " {batch.count}x{batch.ms}ms"
       if batch.needs is not :plain { text += ":{batch.needs.labels.join(",")}" }
@@ -101,11 +139,7 @@ pub fn Sample.text(self) -> Text {
 
   for pause in @pauses {
     text += "silence {pause.scheduler % @schedulers} from {pause.start_ms}ms"
-    text += if pause.is_for_good {
-      "\n"
-    } else {
-      " to {pause.start_ms + 1 + pause.extra_ms * 3}ms\n"
-    }
+    text += if pause.is_for_good { "\n" } else { " to {pause.end_ms()}ms\n" }
   }
 
   text
@@ -119,5 +153,5 @@ pub fn Sample.conditions(self) -> Conditions {
     duplicates: F64(@duplicates),
   }
 
-  Conditions { faults, probes: @probes, wait: 10ms, seed: Int(@seed) }
+  Conditions { faults, probes: @probes, wait: @wait.time, seed: Int(@seed) }
 }
