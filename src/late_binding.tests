@@ -179,14 +179,9 @@ test "a whole silence costs a worker at most one wait" (sample: SmallSample) {
 test "a scheduler takes its own jobs as soon as it can, and does nothing while it's silent" (
   sample: SmallSample,
 ) {
-  jobs = sample.jobs()
   var simulation = simulation_of(sample.text(), sample.conditions())
   simulation.run((now, happening) => match happening {
-    :arrived(job) => {
-      var due = jobs[job].arrival_ms * 1ms
-      while due <= now and sample.is_silent(sample.scheduler_of(job), due) { due += 1ms }
-      expect now == due
-    }
+    :arrived(job) => { expect now == sample.start_of(job) }
     :sent_to_worker(placeholder, _, _) => {
       expect placeholder.scheduler == sample.scheduler_of(placeholder.job)
       expect not sample.is_silent(placeholder.scheduler, now)

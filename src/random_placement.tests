@@ -1,4 +1,4 @@
-import ./samples { Sample, exact }
+import ./samples { Sample, SmallSample, exact }
 import ./workload
 
 fn run(text: Str, conditions: Conditions = exact) -> Simulation {
@@ -57,6 +57,44 @@ test "on a faulty network, every task goes to one worker that suits it" (sample:
   }
 
   sample.check_runs(runs, simulation.score.completions())
+}
+
+// Only the choice of workers is taken from the run. Every message takes 1ms.
+test "its times match workers that run their tasks in the order that they were sent" (
+  sample: SmallSample,
+) {
+  simulation = run(sample.text(), Conditions { ..exact, seed: Int(sample.seed) })
+  jobs = sample.jobs()
+  var expected = List<Duration?>.filled(jobs.size, none)
+  for worker in simulation.workers {
+    var last_delivery = 0s, free_at = 0s
+    for task in worker.received {
+      sent = sample.start_of(task.job) else panic("its scheduler never took the job")
+      expect sent + 1ms >= last_delivery
+      last_delivery = sent + 1ms
+      free_at = max(free_at, last_delivery) + jobs[task.job].durations()[task.number]
+      expected[task.job] =
+        max(expected[task.job] else 0s, free_at - jobs[task.job].arrival_ms * 1ms)
+    }
+  }
+
+  expect simulation.score.completions() == expected
+  for job, time in expected { expect (time is none) == (sample.start_of(job) is none) }
+}
+
+test "a task is sent again 1ms after the slowest round trip, once its scheduler can" {
+  text = "workers 1\njob a at 0s 10ms\nsilence 0 from 1ms to 50ms"
+  expect run("workers 1\njob a at 0s 10ms").network.traffic.sent == 2
+
+  // The scheduler misses the confirmation, so the task and that are both sent twice.
+  for (until, sent) in [(49ms, 2), (50ms, 3), (1s, 4)] {
+    expect run(text, Conditions { ..exact, until }).network.traffic.sent == sent
+  }
+
+  brief = text.replace("50ms", "2500us")
+  for (until, sent) in [(2999us, 2), (3ms, 3)] {
+    expect run(brief, Conditions { ..exact, until }).network.traffic.sent == sent
+  }
 }
 
 test "a time limit only leaves out the jobs that end after it" (sample: Sample) {

@@ -98,6 +98,16 @@ pub fn Sample.is_silent(self, scheduler: Int, now: Duration) -> Bool {
   @pauses.any(pause => pause.scheduler % @schedulers == scheduler and pause.covers(now))
 }
 
+// Returns when a job's scheduler is first able to take it, if it ever is. Pauses end within a
+// second.
+pub fn Sample.start_of(self, job: Int) -> Duration? {
+  for ms in @jobs()[job].arrival_ms..1000 {
+    if not @is_silent(@scheduler_of(job), ms * 1ms) { return ms * 1ms }
+  }
+
+  none
+}
+
 // Checks how often each task of each job ran.
 pub fn Sample.check_runs(self, runs: [List<Int>], completions: [Duration?]) {
   for job, counts in runs {
