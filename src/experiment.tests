@@ -13,6 +13,19 @@ test "no two schedulers draw the same numbers, for any seed" (seed: i32) {
   }
 }
 
+// The nodes retry, so a network that ignored its faults would go unnoticed elsewhere.
+test "the network has the faults that were asked for" {
+  faults = Faults { delay: 30ms, jitter: 50ms, loss: 90.0, duplicates: 100.0 }
+  var network = Conditions { ..exact, faults }.network<Int>()
+  for message in 0..10_000 { network.send(message) }
+  expect 8_850 < network.traffic.lost < 9_150
+  expect network.traffic.duplicated == 10_000 - network.traffic.lost
+
+  var times = List<Duration>()
+  while network.next(none) is not none { times.push(network.now) }
+  expect 30ms <= times[0] < 31ms and 79ms < times[times.size - 1] <= 80ms
+}
+
 // Returns which of 64 messages are lost, when each has an even chance.
 fn losses(take network: Network<Int>) -> List<Bool> {
   List.filled_by(64, at => network.send(at) == 0)

@@ -31,3 +31,18 @@ test "the summary only compares the jobs that finished both ways" {
 test "there are no times if no job finished" {
   expect not summary(outcome([none]), outcome([1s])).contains(" ms")
 }
+
+test "the summary's times match their definitions" (first: u16, rest: List<u16>) {
+  times = ([first] + rest).map(micros => Int(micros) * 1us)
+  lines = summary(outcome(times.map(time => time)), outcome(List.filled(times.size, 1s))).lines()
+
+  // Each is the shortest time that at least this share of the jobs are within.
+  ranked = [50, 95, 100].map(percent => {
+    times.filter(time => times.count(other => other <= time) * 100 >= percent * times.size).min()
+      else panic("every job is within the longest time")
+  })
+
+  for at, time in [times.sum(time => time.micros()) / times.size * 1us] + ranked {
+    expect lines[2 + at].words().list().last_items(2) == [milliseconds(time), "1000.000"]
+  }
+}

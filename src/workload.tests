@@ -1,3 +1,5 @@
+import ./samples { Kind, Sample }
+
 const sample = """
   # Three plain workers, and one with a GPU.
   schedulers 3
@@ -21,6 +23,44 @@ test "a job's tasks are numbered in order, and grouped by what they need" {
   expect job.groups[0].tasks.map(task => (task.number, task.duration))
     == [(0, 100ms), (1, 100ms), (3, 50us)]
   expect job.groups[1].tasks.map(task => (task.number, task.duration)) == [(2, 1.5s), (4, 1s)]
+}
+
+// The proofs take these groups as given, so this is what ties them to the user's labels.
+test "each task is read once, into the group of workers that have its labels" (generated: Sample) {
+  work = parse(generated.text())
+  workers = generated.workers()
+  expect work.jobs.size == generated.jobs().size
+  for id, written in generated.jobs() {
+    job = work.jobs[id]
+    expect (job.arrival, job.scheduler) == (written.arrival_ms * 1ms, generated.scheduler_of(id))
+
+    needs = written.needs()
+    durations = written.durations()
+    var tasks = Map<Kind, List<Task>>()
+    for number, kind in needs {
+      tasks.get_or_insert(kind, []).push(Task { job: id, number, duration: durations[number] })
+    }
+
+    expect job.groups.map(group => group.tasks) == tasks.values()
+    for at, kind in tasks.keys() {
+      suited =
+        List.filled_by(workers.size, worker => worker).filter(worker => workers[worker].meets(kind))
+      expect job.groups[at].workers.ids == suited
+    }
+  }
+}
+
+test "there are two schedulers unless the workload says otherwise" {
+  text = "workers 1\njob a at 0s 1s\njob b at 0s 1s\njob c at 0s 1s"
+  expect parse(text).jobs.map(job => job.scheduler) == [0, 1, 0]
+}
+
+test "times are rounded down to a microsecond, and a count has 32 bits" {
+  expect parse("workers 1\njob a at 1.9us 1s").jobs[0].arrival == 1us
+  expect parse("schedulers 4294967295\nworkers 1\njob a at 0s via 4294967294 1s").jobs[0].scheduler
+    == 4294967294
+  expect complaint("schedulers 4294967296")
+    == "line 1: '4294967296' isn't a count from 1 to 4294967295"
 }
 
 test "jobs go to the schedulers in turn, unless they name one" {
