@@ -87,6 +87,15 @@ fn run_random_placement(work: Frozen<Workload>, conditions: Conditions) -> Outco
 }
 
 fn run(options: Options) {
+  // Both columns come from the same conditions, which are the user's.
+  claim before late_binding.Simulation.new(_, used) {
+    last Options.conditions returned asked and identical(used, asked)
+  }
+
+  claim before random_placement.Simulation.new(_, used) {
+    last Options.conditions returned asked and identical(used, asked)
+  }
+
   conditions = options.conditions()
   work = Frozen.of(read_workload(options.file))
   io.with_stdout(print => {

@@ -116,6 +116,17 @@ test "--wait says when a worker gives up" with scenarios {
   })
 }
 
+test "a trace's marks agree with the summary" with scenarios {
+  with_tool(() => {
+    output = run_command("photos --loss 30 --duplicates 5 --trace").stdout
+    for (mark, title) in [(" (lost)\n", "messages lost"), (" (repeated)\n", "messages repeated")] {
+      row = output.lines().first_where(line => line.starts_with(title))
+        else panic("it's in the summary")
+      expect row.words().get(2) == "{output.count(mark)}"
+    }
+  })
+}
+
 test "a trace marks faults, and doesn't change the run" with scenarios {
   with_tool(() => {
     traced = run_command("photos --loss 20 --duplicates 20 --trace").stdout

@@ -32,3 +32,10 @@ expect_text err 'no such file or folder'
 
 expect_exit 0 "$PROGRAM" --help
 expect_text out usage
+
+# Output that can't be written isn't a success.
+if [ -w /dev/full ]; then
+  printf 'workers 1\njob a at 0s 1s\n' > small
+  expect_exit 3 sh -c '"$PROGRAM" small > /dev/full'
+  expect_text err 'the output is incomplete'
+fi
