@@ -30,7 +30,7 @@ pub type System {
   claim every run in @runs {
     ledger_of(@schedulers, run.placeholder) is some(book)
       and book.holder(run.slot) == run.placeholder
-      and book.task(run.slot) == run.task
+      and book.pools[run.slot.pool].group.tasks[run.slot.at] == run.task
       and stage(@workers, run.placeholder) == :started
   }
 
