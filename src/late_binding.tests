@@ -1,4 +1,4 @@
-import ./network { Traffic }
+import ./network { Faults, Traffic }
 import ./onlooker { Onlooker }
 import ./samples { Sample, SmallSample, exact }
 import ./workload
@@ -66,6 +66,19 @@ test "each scheduler, each job and each seed has its own sample of workers" {
   for at, sample in samples {
     for earlier in samples[..at] { expect sample.intersection(earlier).size < 30 }
   }
+}
+
+test "each replacement's worker is drawn afresh" {
+  lossy = Conditions { ..exact, faults: Faults { ..exact.faults, loss: 50.0 } }
+  var simulation = simulation_of("workers 1000\njob a at 0s 100x1s", lossy)
+  var replaced_at = List<WorkerId>()
+  simulation.run(
+    (now, happening) => if now > 0s and happening is :sent_to_worker(placeholder, :reserve, _) {
+      replaced_at.push(placeholder.worker)
+    }
+  )
+
+  expect replaced_at.size >= 50 and Set.of(replaced_at.first_items(50)).size >= 45
 }
 
 test "a scheduler's sample doesn't depend on what the others are doing" {

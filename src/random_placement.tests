@@ -18,6 +18,11 @@ test "each task's worker is drawn on its own, with equal chances" {
   expect counts.all(count => 900 < count < 1100) and counts.any(count => count != 1000)
 }
 
+test "a large cluster is used from end to end" {
+  counts = run("workers 2000\njob a at 0s 4000x1ms").workers.map(worker => worker.received.size)
+  for quarter in counts.chunks(500) { expect 900 < quarter.sum() < 1100 }
+}
+
 // Two independent draws of 100 of these workers have about 9 in common, on average.
 test "each scheduler, each job and each seed draws its own workers" {
   text = "schedulers 3\nworkers 1000\n"

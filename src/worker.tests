@@ -76,7 +76,8 @@ test "a grant that comes after the wait is ignored" {
 
 test "giving up is reported, less and less often, until it's noted" {
   var worker = worker_with([a1])
-  _ = worker.handle(:alarm(:give_up(a1)))
+  expect worker.handle(:alarm(:give_up(a1)))
+    == [:send(a1, :gave_up), :set_alarm(3ms, :report_again(a1, 3ms))]
   for (interval, next) in [(3ms, 6ms), (24ms, 48ms), (48ms, 48ms)] {
     expect worker.handle(:alarm(:report_again(a1, interval)))
       == [:send(a1, :gave_up), :set_alarm(next, :report_again(a1, next))]
