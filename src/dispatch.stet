@@ -117,6 +117,7 @@ pub fn Dispatch.handle(
 fn Dispatch.answer(edit self, placeholder: Placeholder, edit rng: Rng) -> List<Send> {
   proved require placeholder.number < @placed and @is_in_order()
   claim @is_in_order()
+  claim rules.cancels_what_it_closes(old self, self, placeholder, :message(:callback), result)
 
   answer = @ledger.answer(placeholder)
   message: ToWorker = match answer {
@@ -140,6 +141,7 @@ fn Dispatch.answer(edit self, placeholder: Placeholder, edit rng: Rng) -> List<S
 fn Dispatch.take_back(edit self, placeholder: Placeholder, edit rng: Rng) -> List<Send> {
   proved require placeholder.number < @placed and @is_in_order()
   claim @is_in_order()
+  claim every other, _ in old @open { other == placeholder or @open.has(other) }
 
   // A callback that this report overtook mustn't be given a task that nobody will run.
   @ledger.cancel(placeholder)
