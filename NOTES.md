@@ -4,7 +4,7 @@
 - **Is "the most restricted eligible task" chosen from one job, or from all of a scheduler's jobs?** A placeholder is left for one job, so its callback chooses among that job's tasks. Otherwise a stream of constrained jobs could starve an older one.
 - **What makes a task more restricted?** Fewer workers can run it, however many labels it names.
 - **What becomes of a task whose hand-over is lost until the worker stops waiting?** The worker says that it gave up, and only then is the task offered to others. A stale copy of the callback still gets the same task, which the worker ignores.
-- **Is the fixed wait for each placeholder, or for each scheduler?** For each scheduler. After one wait, a worker passes over all of that scheduler's placeholders until it hears from it again.
+- **Is the fixed wait for each placeholder, or for each scheduler?** For each scheduler. After one wait, a worker passes over all of that scheduler's placeholders until it hears from it again. A message that was already on its way counts as that, so a whole silence can cost a worker one wait plus the time that a message takes.
 
 ## Rules that must always hold
 1. A repeated callback gets the same task, and never uses up a second one.
@@ -14,6 +14,8 @@
 5. No task runs twice, and a worker runs one task at a time.
 6. No task is stranded: lost placeholders are replaced, so every job finishes unless its scheduler is gone for good.
 7. Leftover placeholders are canceled, and a canceled one is never given a task.
+8. Schedulers choose workers independently of each other.
+9. Both columns of the report come from the same workload and options, and cover the same time.
 
 ## Other rules
 - Among equally restricted tasks, those whose labels appear first in the job's line go first, and tasks with the same labels go in order.

@@ -44,7 +44,7 @@ A job's time runs from its arrival until its last task ends. To follow every mes
 
 It exits with 1 for a bad workload, 2 for a bad option or an unreadable file, and 3 if output was lost. An unfinished job isn't an error.
 
-A million tasks take about 10 seconds and 600 MB, and nothing limits a workload to what fits in memory. Late binding needs several messages in a row to get through, so above about 90% loss a run takes very long, unless `--until` ends it.
+A million tasks take about 10 seconds and 600 MB, and nothing limits a workload to what fits in memory. Late binding needs several messages in a row to get through, so above about 90% loss a run takes very long, unless `--until` ends it. So does one with a silence that ends after months, since workers keep trying to reach the scheduler.
 
 ## The workload
     schedulers 3                  # 2 if this is left out. They're numbered from 0.
@@ -60,23 +60,42 @@ A million tasks take about 10 seconds and 600 MB, and nothing limits a workload 
 Schedulers and workers come first. Jobs can be in any order.
 
 ## What's proved
-These hold for a node whatever it receives, in any order:
-- A repeated callback gets the same task, and uses up no other.
-- A task is only granted to a worker that has all of the labels that its group of tasks needs.
-- A first callback gets a waiting task of its job whenever the worker can run one, and no task that it could have had instead can run on fewer workers.
-- A worker sets an alarm for the fixed wait as it starts to wait for an answer, and stops waiting when that rings. It then waits for none of that scheduler's placeholders until a message from it arrives, and is never idle while its queue has a placeholder from a scheduler that isn't being passed over in this way.
-- A worker runs one task at a time.
-- Every waiting task has at least `--probes` open placeholders at workers that can run it. One that's unconfirmed when its reply is due, or that its worker gives up, is replaced if its tasks are still waiting.
-- Once none of a job's tasks is waiting, a cancel is sent for each leftover placeholder. A canceled placeholder never gets a task.
+**A scheduler** keeps these rules for any events, in any order, about the placeholders that it has left. They're written out in src/scheduler_rules.stet, and are proved of the `Scheduler` that the simulator calls.
+- A task is only granted in reply to a callback. A repeated callback gets the same task, and uses up no other.
+- A task is only granted to a worker that's on its group's list, and `Cluster.eligible` lists exactly the workers that have all of the labels. Putting each task in the right group is only tested.
+- A first callback, for a placeholder that hasn't been canceled or given up, gets a waiting task of its job whenever the worker can run one. No task that it could have had instead can run on fewer workers. A tie goes to the earlier group, and then to the earlier task.
+- A job starts with exactly `--probes` placeholders for each task, and every waiting task always has at least that many open at workers that can run it. One that's unconfirmed when its reply is due, or that its worker gives up, is replaced if its tasks are still waiting.
+- Once none of a job's tasks is waiting, a cancel is sent for each leftover placeholder. Until then, one is only canceled if it's lost, or if its worker calls back and can run none of them. A canceled placeholder never gets a task.
+- Every report that a worker gave up is answered, and an event about one job changes no other.
 
-No task runs twice. That's proved of one job's dispatcher and any number of workers together, on a network that may do anything but make up a grant or a worker's report that it gave up (src/at_most_once.stet).
+**A worker** keeps these whatever it receives, in any order.
+- It sets an alarm for the fixed wait as it starts to wait for an answer, and stops waiting when that rings. It then waits for none of that scheduler's placeholders until a message from it arrives.
+- It keeps each placeholder until it's canceled, given up or has started a task, and is never idle while it has one from a scheduler that isn't being passed over. It never calls back about one after its cancel has arrived.
+- It repeats a callback for as long as it waits, and a report that it gave up until that's answered. That is, each of these sets an alarm, and is sent again when that rings.
+- It runs one task at a time, and only one that it was granted while it waited.
+
+**No task runs twice.** That's proved of any number of schedulers, jobs and workers together, on a network that may lose, repeat, reorder or make up any message, except that it can't make up a grant or a worker's report that it gave up (src/at_most_once.stet). That network is a model, so the simulator's own wiring isn't part of this proof.
+
+**The simulator** gives late binding and random placement the same options, as they were parsed. Every worker has the `--wait` that was asked for, and every scheduler the `--probes`. The clock never goes back or skips an event. Neither run's clock passes `--until`, and neither run succeeds while an event is still due by then.
+
+Each of these is about calls that return, so none says that a run ends or can't panic.
+
+## What's checked at run time
+A scheduler panics at an event about a job that it doesn't have, or about a placeholder number that it hasn't reached, and if it's given the same job twice. That the simulator never does so is only tested.
 
 ## What's only tested
-- That every job finishes unless its scheduler is gone for good, and that no placeholder is left behind. This runs on generated workloads with up to 60% loss, and with silences.
-- Reading the workload, which includes giving each task its own number and grouping it by its labels.
-- Passing each event to the right node and job, carrying out its actions, and ringing alarms on time. The generated runs check the fixed wait, the constraints and the single run of each task from end to end.
-- That a worker keeps each placeholder in its queue, in order, and repeats lost callbacks and reports.
-- The network's faults, random placement and the report.
+Generated runs have up to 60% loss, repeated and reordered messages, and silences. They check these from end to end, against the generated workload:
+- Every job finishes unless its scheduler is gone for good, and no placeholder is left behind.
+- Each task runs once, for its own length of time, on a free worker that has its labels.
+- Each first grant is of the most restricted task, every leftover is sent a cancel, and a worker stops calling back once that has reached it.
+- No wait is longer than `--wait`. A whole silence costs a worker at most one wait, plus the time that a message can take. A silent scheduler sends nothing.
+- The times and the counts of messages are those that were seen, and `--until` changes nothing but which jobs finish.
+
+So passing each event to the right node, carrying out its actions and ringing alarms on time are tested, and not proved. So are these:
+- That schedulers sample workers evenly and independently, of each other and of the network's faults.
+- That a worker serves its placeholders in order, and how long it leaves between reports.
+- Reading the options and the workload, which includes giving each task its own number.
+- The network's faults, random placement, the report and the trace. The example above is one of the tests.
 
 ## The code
 The nodes' rules are in src/scheduler.stet (with dispatch.stet and ledger.stet, for one job) and src/worker.stet, and their messages are in src/protocol.stet. They use no clock or network: each takes an event and returns actions. src/late_binding.stet and src/random_placement.stet run the two experiments on src/network.stet.
