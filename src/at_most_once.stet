@@ -98,6 +98,8 @@ pub fn System.at_scheduler(edit self, placeholder: Placeholder, event: dispatch.
   if event is :message(:gave_up) and not @give_ups.has(placeholder) { return }
 
   actions = @schedulers[placeholder.scheduler].handle(placeholder, event)
+
+  // A grant that's sent now is in the ledger.
   prove every action in actions {
     if action is :send(to, :grant(task)) {
       scheduler.sends_in(actions).has(dispatch.Send { placeholder: to, message: :grant(task) })
@@ -106,6 +108,19 @@ pub fn System.at_scheduler(edit self, placeholder: Placeholder, event: dispatch.
 
   prove every action in actions {
     if action is :send(to, :grant(task)) { is_granted(@schedulers, to, task) }
+  }
+
+  // Earlier grants still stand, whether they're of this job or of another.
+  prove every to, task in @grants {
+    if to.scheduler == placeholder.scheduler and to.job == placeholder.job {
+      is_granted(@schedulers, to, task)
+    }
+  }
+
+  prove every to, _ in @grants {
+    if to.scheduler != placeholder.scheduler or to.job != placeholder.job {
+      identical(ledger_of(@schedulers, to), ledger_of(old @schedulers, to))
+    }
   }
 
   prove every to, task in @grants { is_granted(@schedulers, to, task) }

@@ -118,6 +118,7 @@ fn Dispatch.answer(edit self, placeholder: Placeholder, edit rng: Rng) -> List<S
   proved require placeholder.number < @placed and @is_in_order()
   claim @is_in_order()
   claim rules.cancels_what_it_closes(old self, self, placeholder, :message(:callback), result)
+  claim rules.only_workers_confirm(old self, self, placeholder, :message(:callback))
 
   answer = @ledger.answer(placeholder)
   message: ToWorker = match answer {
@@ -142,6 +143,7 @@ fn Dispatch.take_back(edit self, placeholder: Placeholder, edit rng: Rng) -> Lis
   proved require placeholder.number < @placed and @is_in_order()
   claim @is_in_order()
   claim every other, _ in old @open { other == placeholder or @open.has(other) }
+  claim rules.only_workers_confirm(old self, self, placeholder, :message(:gave_up))
 
   // A callback that this report overtook mustn't be given a task that nobody will run.
   @ledger.cancel(placeholder)
