@@ -65,7 +65,7 @@ Schedulers and workers come first. Jobs can be in any order.
 - A task is only granted to a worker that's on its group's list, and `Cluster.eligible` lists exactly the workers that have all of the labels. Putting each task in the right group is only tested.
 - A first callback, for a placeholder that hasn't been canceled or given up, gets a waiting task of its job whenever the worker can run one. No task that it could have had instead can run on fewer workers. A tie goes to the earlier group, and then to the earlier task.
 - A job starts with exactly `--probes` placeholders for each task, and every waiting task always has at least that many open at workers that can run it. One that's unconfirmed when its reply is due, or that its worker gives up, is replaced if its tasks are still waiting.
-- Once none of a job's tasks is waiting, a cancel is sent for each leftover placeholder. Until then, one is only canceled if it's lost, or if its worker calls back and can run none of them. A canceled placeholder never gets a task.
+- Once none of a job's tasks is waiting, a cancel is sent for each leftover placeholder. Until then, one is only canceled if it's unconfirmed when its reply is due, if its worker gives it up, or if its worker calls back and can run none of them. A canceled placeholder never gets a task.
 - Every report that a worker gave up is answered, and an event about one job changes no other.
 
 **A worker** keeps these whatever it receives, in any order.
@@ -76,7 +76,7 @@ Schedulers and workers come first. Jobs can be in any order.
 
 **No task runs twice.** That's proved of any number of schedulers, jobs and workers together, on a network that may lose, repeat, reorder or make up any message, except that it can't make up a grant or a worker's report that it gave up (src/at_most_once.stet). That network is a model, so the simulator's own wiring isn't part of this proof.
 
-**The simulator** gives late binding and random placement the same options, as they were parsed. Every worker has the `--wait` that was asked for, and every scheduler the `--probes`. The clock never goes back or skips an event. Neither run's clock passes `--until`, and neither run succeeds while an event is still due by then.
+**The simulator** gives late binding and random placement the same options, as they were parsed. Every worker has the `--wait` that was asked for, and every scheduler the `--probes`. The clock never goes back, or passes an event that's still on its agenda. Neither run's clock passes `--until`, and neither run succeeds while an event is still due by then.
 
 Each of these is about calls that return, so none says that a run ends or can't panic.
 
