@@ -35,6 +35,20 @@ test "a silent scheduler delays another's job by one wait, however many placehol
   expect completions("{text} to 1s") is [some(_), some(b)] and b == 112ms
 }
 
+// The worker gives up on a at about 11ms. Job b's placeholders were sent just before the silence,
+// and one arrives after that.
+test "a message from before a silence doesn't cost the worker a second wait" {
+  text = "workers 1\njob a at 0s 2x1ms\njob b at 4ms via 0 1ms\nsilence 0 from 5ms"
+  faults = Faults { ..exact.faults, delay: 0s, jitter: 9ms }
+  var simulation = simulation_of(text, Conditions { ..exact, faults, seed: 10 })
+  var given_up_at = List<Duration>()
+  simulation.run((now, happening) => if happening is :sent_to_scheduler(_, :gave_up, _) {
+    given_up_at.push(now)
+  })
+
+  expect given_up_at == [11120us]
+}
+
 test "the worker waits for exactly as long as it was told to" {
   wait = each(2001us, 9ms, 11ms, 250ms, 30s)
   text = "workers 1\njob a at 0s 10ms\njob b at 1ms 100ms\nsilence 0 from 1500us"
