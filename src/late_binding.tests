@@ -173,7 +173,22 @@ test "no worker waits for an answer for longer than the fixed wait" (sample: Sam
   }
 }
 
-// A message that was already on its way can start one more wait, so that's allowed for.
+test "a worker gives up on a scheduler at most once in each of its silences" (sample: SmallSample) {
+  var simulation = simulation_of(sample.text(), sample.conditions())
+  var given_up = Set<Placeholder>()
+  var costly = Set<(WorkerId, Int)>()  // These are the pauses that have cost each worker a wait.
+  simulation.run((now, happening) => {
+    :sent_to_scheduler(placeholder, :gave_up, _) = happening else return
+    if not given_up.add(placeholder) { return }
+    for at, pause in sample.pauses {
+      if pause.scheduler % sample.schedulers == placeholder.scheduler and pause.covers(now) {
+        expect costly.add((placeholder.worker, at))
+      }
+    }
+  })
+}
+
+// Answers that were already on their way may be waited for too, so that time is allowed for.
 test "a whole silence costs a worker at most one wait" (sample: SmallSample) {
   conditions = sample.conditions()
   var simulation = simulation_of(sample.text(), conditions)

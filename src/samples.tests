@@ -84,7 +84,7 @@ pub fn Sample.must_finish(self, job: Int) -> Bool {
 
 fn Pause.end_ms(self) -> Int { @start_ms + 1 + @extra_ms * 3 }
 
-fn Pause.covers(self, now: Duration) -> Bool {
+pub fn Pause.covers(self, now: Duration) -> Bool {
   @start_ms * 1ms <= now and (@is_for_good or now < @end_ms() * 1ms)
 }
 

@@ -51,6 +51,12 @@ pub type Worker {
     any placeholder in @unreported { placeholder.scheduler == scheduler }
   }
 
+  // Only a reply to that report shows that a scheduler has been awake since the wait ran out. Until
+  // then the worker doesn't wait for it again, or one silence could cost it two waits.
+  claim if @activity is :waiting(awaited) {
+    every placeholder in @unreported { placeholder.scheduler != awaited.scheduler }
+  }
+
 pub fn Worker.new(timing: Timing) -> Worker { Worker { timing } }
 
 pub spec fn Worker.is_silent(self, placeholder: Placeholder) -> Bool {
