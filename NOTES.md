@@ -4,7 +4,7 @@
 - **Is "the most restricted eligible task" chosen from one job, or from all of a scheduler's jobs?** A placeholder is left for one job, so its callback chooses among that job's tasks. Otherwise a stream of constrained jobs could starve an older one.
 - **What makes a task more restricted?** Fewer workers can run it, however many labels it names.
 - **What becomes of a task whose hand-over is lost until the worker stops waiting?** The worker says that it gave up, and only then is the task offered to others. A stale copy of the callback still gets the same task, which the worker ignores.
-- **Is the fixed wait for each placeholder, or for each scheduler?** For each scheduler. After one wait, a worker passes over all of that scheduler's placeholders until it hears from it again. A message that was already on its way counts as that, so a whole silence can cost a worker one wait plus the time that a message takes.
+- **Is the fixed wait for each placeholder, or for each scheduler?** For each scheduler. After one wait, a worker passes over all of that scheduler's placeholders until the scheduler answers its report that it gave up. Before that wait, it may still be waiting for answers that were sent just before the silence, for up to the time that a message takes.
 
 ## Rules that must always hold
 1. A repeated callback gets the same task, and never uses up a second one.
@@ -21,7 +21,7 @@
 - Among equally restricted tasks, those whose labels appear first in the job's line go first, and tasks with the same labels go in order.
 - Placeholders for tasks with the same labels go to different workers, until every eligible worker has one. A replacement goes to any eligible worker.
 - A worker serves placeholders in the order that they arrived. Those that it passes over keep their places.
-- A node retries 1ms after the slowest possible round trip. A worker repeats a report that it gave up at doubling intervals, up to 16 times that long, so it may take that long to notice that a scheduler is back.
+- A node retries 1ms after the slowest possible round trip. A worker repeats a report that it gave up at doubling intervals, up to 16 times that long, so it may take that long to notice that a scheduler is back. It also repeats it whenever that scheduler sends it anything else.
 - A silent scheduler is paused, and forgets nothing. Jobs that arrive meanwhile start when it's back, and the delay counts toward their times. No other scheduler takes them over.
 - Workers never fail.
 - A task that no single worker can run is refused when the workload is read, and so are two jobs with the same name.

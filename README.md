@@ -69,9 +69,9 @@ Schedulers and workers come first. Jobs can be in any order.
 - Every report that a worker gave up is answered, and an event about one job changes no other.
 
 **A worker** keeps these whatever it receives, in any order.
-- It sets an alarm for the fixed wait as it starts to wait for an answer, and stops waiting when that rings. It then waits for none of that scheduler's placeholders until a message from it arrives.
+- It sets an alarm for the fixed wait as it starts to wait for an answer, and stops waiting when that rings. It then waits for none of that scheduler's placeholders until the scheduler answers its report that it gave up.
 - It keeps each placeholder until it's canceled, given up or has started a task, and is never idle while it has one from a scheduler that isn't being passed over. It never calls back about one after its cancel has arrived.
-- It repeats a callback for as long as it waits, and a report that it gave up until that's answered. That is, each of these sets an alarm, and is sent again when that rings.
+- It repeats a callback for as long as it waits, and a report that it gave up until that's answered. That is, each of these sets an alarm, and is sent again when that rings. Any other message from that scheduler prompts the report too.
 - It runs one task at a time, and only one that it was granted while it waited.
 
 **No task runs twice.** That's proved of any number of schedulers, jobs and workers together, on a network that may lose, repeat, reorder or make up any message, except that it can't make up a grant or a worker's report that it gave up (src/at_most_once.stet). That network is a model, so the simulator's own wiring isn't part of this proof.
@@ -88,7 +88,7 @@ Generated runs have up to 60% loss, repeated and reordered messages, and silence
 - Every job finishes unless its scheduler is gone for good, and no placeholder is left behind.
 - Each task runs once, for its own length of time, on a free worker that has its labels.
 - Each first grant is of the most restricted task, every leftover is sent a cancel, and a worker stops calling back once that has reached it.
-- No wait is longer than `--wait`. A whole silence costs a worker at most one wait, plus the time that a message can take. A silent scheduler sends nothing.
+- No wait is longer than `--wait`, and a worker's wait runs out at most once in each silence. In all, it waits for a silent scheduler for at most that long, plus the time that a message can take. A silent scheduler sends nothing.
 - The times and the counts of messages are those that were seen, and `--until` changes nothing but which jobs finish.
 
 So passing each event to the right node, carrying out its actions and ringing alarms on time are tested, and not proved. So are these:

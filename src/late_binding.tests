@@ -41,12 +41,12 @@ test "a message from before a silence doesn't cost the worker a second wait" {
   text = "workers 1\njob a at 0s 2x1ms\njob b at 4ms via 0 1ms\nsilence 0 from 5ms"
   faults = Faults { ..exact.faults, delay: 0s, jitter: 9ms }
   var simulation = simulation_of(text, Conditions { ..exact, faults, seed: 10 })
-  var given_up_at = List<Duration>()
-  simulation.run((now, happening) => if happening is :sent_to_scheduler(_, :gave_up, _) {
-    given_up_at.push(now)
+  var given_up_at = Map<Placeholder, Duration>()
+  simulation.run((now, happening) => if happening is :sent_to_scheduler(about, :gave_up, _) {
+    _ = given_up_at.get_or_insert(about, now)
   })
 
-  expect given_up_at == [11120us]
+  expect given_up_at.values() == [11120us]
 }
 
 test "the worker waits for exactly as long as it was told to" {

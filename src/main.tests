@@ -91,11 +91,15 @@ test "a trace shows each message and task" with scenarios {
          4.000  scheduler 0 -> worker 0: cancel a/p0
          4.000  scheduler 0 -> worker 0: reserve a/p1
          4.500  scheduler 0 -> worker 0: noted a/p0
+         5.000  worker 0 -> scheduler 0: gave up a/p0
          5.000  worker 0 -> scheduler 0: queued a/p1
-         5.000  worker 0 -> scheduler 0: callback a/p1
-         6.000  scheduler 0 -> worker 0: grant a/task0 for a/p1
-         7.000  worker 0 starts a/task0
-        12.000  worker 0 finishes a/task0
+         5.000  worker 0 -> scheduler 0: gave up a/p0
+         5.500  worker 0 -> scheduler 0: callback a/p1
+         6.000  scheduler 0 -> worker 0: noted a/p0
+         6.000  scheduler 0 -> worker 0: noted a/p0
+         6.500  scheduler 0 -> worker 0: grant a/task0 for a/p1
+         7.500  worker 0 starts a/task0
+        12.500  worker 0 finishes a/task0
     """
   with_tool(() => {
     output = run_command("{exact} --probes 1 --wait 2500us --trace", input).stdout

@@ -32,11 +32,13 @@ pub type Worker {
   pub readonly stages: Map<Placeholder, Stage> = Map(),
   pub readonly queue: Queue = Queue(),  // A canceled placeholder stays here until it's reached.
 
-  // These were given up, and the scheduler may not know.
-  pub readonly unreported: Set<Placeholder> = Set(),
+  // Each of these was given up, and its scheduler may not know.
+  pub readonly unreported: Map<SchedulerId, Placeholder> = Map(),
 }
   claim if @activity is :waiting(placeholder) { @stages.get(placeholder) == :called }
-  claim every placeholder in @unreported { @stages.get(placeholder) == :given_up }
+  claim every scheduler, placeholder in @unreported {
+    placeholder.scheduler == scheduler and @stages.get(placeholder) == :given_up
+  }
 
   // No placeholder is forgotten. Until it's final, it's either in the queue or being waited for.
   claim every placeholder, stage in @stages {
@@ -47,20 +49,20 @@ pub type Worker {
   }
 
   // A scheduler that's passed over is still being sent a report, so its return will be noticed.
-  claim every scheduler in @queue.silent {
-    any placeholder in @unreported { placeholder.scheduler == scheduler }
-  }
+  claim every scheduler: SchedulerId { @queue.silent.has(scheduler) == @unreported.has(scheduler) }
 
   // Only a reply to that report shows that a scheduler has been awake since the wait ran out. Until
   // then the worker doesn't wait for it again, or one silence could cost it two waits.
-  claim if @activity is :waiting(awaited) {
-    every placeholder in @unreported { placeholder.scheduler != awaited.scheduler }
-  }
+  claim if @activity is :waiting(placeholder) { not @unreported.has(placeholder.scheduler) }
 
 pub fn Worker.new(timing: Timing) -> Worker { Worker { timing } }
 
 pub spec fn Worker.is_silent(self, placeholder: Placeholder) -> Bool {
   @queue.silent.has(placeholder.scheduler)
+}
+
+fn Worker.is_reporting(self, placeholder: Placeholder) -> Bool {
+  @unreported.get(placeholder.scheduler) == placeholder
 }
 
 // Says whether these actions report giving up, and set an alarm to do so again.
@@ -85,10 +87,10 @@ pub fn Worker.handle(edit self, event: Event) -> List<Action> {
       and result.has(:send(placeholder, :gave_up))
   }
 
-  // A scheduler counts as silent from when a wait for it runs out until its next message.
+  // A scheduler counts as silent from when a wait for it runs out until it notes that very report.
   claim every scheduler: SchedulerId {
     @queue.silent.has(scheduler) == match event {
-      :message(about, _) if about.scheduler == scheduler => false
+      :message(about, :noted) if (old @unreported).get(scheduler) == about => false
       :alarm(:give_up(about))
         if about.scheduler == scheduler and old @activity == :waiting(about) => true
       else => (old @queue.silent).has(scheduler)
@@ -104,16 +106,20 @@ pub fn Worker.handle(edit self, event: Event) -> List<Action> {
       and result.has(:set_alarm(@timing.retry, :call_again(placeholder)))
   }
 
-  claim every placeholder in old @unreported {
-    @unreported.has(placeholder) == (event != :message(placeholder, :noted))
+  claim every _, placeholder in old @unreported {
+    @is_reporting(placeholder) == (event != :message(placeholder, :noted))
   }
 
   claim if event is :alarm(:give_up(placeholder)) and old @activity == :waiting(placeholder) {
-    @unreported.has(placeholder) and reports(result, placeholder)
+    @is_reporting(placeholder) and reports(result, placeholder)
   }
 
-  claim if event is :alarm(:report_again(placeholder, _)) and @unreported.has(placeholder) {
+  claim if event is :alarm(:report_again(placeholder, _)) and @is_reporting(placeholder) {
     reports(result, placeholder)
+  }
+
+  claim if event is :message(about, _) and @unreported.get(about.scheduler) is some(placeholder) {
+    result.has(:send(placeholder, :gave_up))
   }
 
   // A worker is never idle while a scheduler that isn't silent has a placeholder in its queue.
@@ -178,7 +184,9 @@ pub fn Worker.handle(edit self, event: Event) -> List<Action> {
   claim if event is :task_finished { @activity is not :running(_) }
 
   actions = match event {
-    :message(placeholder, message) => @receive(placeholder, message)
+    :message(placeholder, message) => {
+      @receive(placeholder, message) + @remind(placeholder.scheduler)
+    }
     :alarm(alarm) => @ring(alarm)
     :task_finished => {
       if @activity is :running(_) { @activity = :idle }
@@ -190,7 +198,6 @@ pub fn Worker.handle(edit self, event: Event) -> List<Action> {
 }
 
 fn Worker.receive(edit self, placeholder: Placeholder, message: ToWorker) -> List<Action> {
-  @queue.mark_heard(placeholder.scheduler)
   match message {
     :reserve => {
       if not @stages.has(placeholder) {
@@ -215,10 +222,21 @@ fn Worker.receive(edit self, placeholder: Placeholder, message: ToWorker) -> Lis
       []
     }
     :noted => {
-      @unreported.swap_remove(placeholder)
+      if @is_reporting(placeholder) {
+        @unreported.swap_remove(placeholder.scheduler)
+        @queue.mark_heard(placeholder.scheduler)
+      }
+
       []
     }
   }
+}
+
+// A message from a silent scheduler may mean that it's back, or may be from before its silence. So
+// the worker asks, without waiting for its next report to be due.
+fn Worker.remind(self, scheduler: SchedulerId) -> List<Action> {
+  placeholder = @unreported.get(scheduler) else return []
+  [:send(placeholder, :gave_up)]
 }
 
 fn Worker.ring(edit self, alarm: Alarm) -> List<Action> {
@@ -231,11 +249,11 @@ fn Worker.ring(edit self, alarm: Alarm) -> List<Action> {
       @queue.mark_silent(placeholder.scheduler)
       @activity = :idle
       @stages[placeholder] = :given_up
-      @unreported.add(placeholder)
+      @unreported[placeholder.scheduler] = placeholder
       report(placeholder, @timing.retry)
     }
     :report_again(placeholder, interval) => {
-      if not @unreported.has(placeholder) { return [] }
+      if not @is_reporting(placeholder) { return [] }
       report(placeholder, min(interval * 2, @timing.retry * max_backoff))
     }
   }

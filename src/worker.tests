@@ -68,10 +68,22 @@ test "a silent scheduler costs one wait, however many placeholders it left" {
   expect worker.handle(:message(a1, :noted)).has(:send(a2, :callback))
 }
 
-test "a grant that comes after the wait is ignored" {
+test "a grant that comes after the wait isn't run" {
   var worker = worker_with([a1])
   _ = worker.handle(:alarm(:give_up(a1)))
-  expect worker.handle(:message(a1, :grant(task))) == [] and worker.activity == :idle
+  expect worker.handle(:message(a1, :grant(task))) == [:send(a1, :gave_up)]
+  expect worker.activity == :idle
+}
+
+test "only a reply to the latest report ends a silence, and any other message prompts one" {
+  a3 = Placeholder { ..a1, number: 3 }
+  var worker = worker_with([a1, a2])
+  _ = worker.handle(:alarm(:give_up(a1)))
+  _ = worker.handle(:message(a1, :noted))
+  _ = worker.handle(:alarm(:give_up(a2)))
+  expect worker.handle(:message(a3, :reserve)) == [:send(a3, :queued), :send(a2, :gave_up)]
+  expect worker.handle(:message(a1, :noted)) == [:send(a2, :gave_up)]
+  expect worker.handle(:message(a2, :noted)).has(:send(a3, :callback))
 }
 
 test "giving up is reported, less and less often, until it's noted" {

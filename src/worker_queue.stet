@@ -1,5 +1,5 @@
 // A worker's queue of placeholders. It's first come, first served, except that a silent
-// scheduler's placeholders are passed over. They keep their places until it's heard from again.
+// scheduler's placeholders are passed over. They keep their places until it's back.
 import ./cluster { SchedulerId }
 import ./protocol { Placeholder }
 
