@@ -77,6 +77,20 @@ test "--until cuts both columns off at the same time" with scenarios {
   })
 }
 
+test "jobs that a silence holds up are taken in the order that they arrived" with scenarios {
+  jobs = "workers 1\njob a at 10ms via 0 100ms\njob b at 60ms via 0 100ms\n"
+  with_tool(() => {
+    for (silences, times) in [
+      ("silence 0 from 0s to 200ms", ["293.000", "291.000"]),
+      ("silence 0 from 0s to 100ms\nsilence 0 from 50ms to 200ms", ["293.000", "291.000"]),
+      ("silence 0 from 0s to 60ms", ["153.000", "151.000"]),
+    ] {
+      lines = run_command(exact, input: "{jobs}{silences}").stdout.lines()
+      expect lines[1].words().list()[4..] == times
+    }
+  })
+}
+
 // The scheduler misses the first callback, and the worker gives up before it can repeat it.
 test "a trace shows each message and task" with scenarios {
   input = "workers 1\njob a at 0s 5ms\nsilence 0 from 1ms to 4ms"
