@@ -233,6 +233,19 @@ test "a scheduler takes its own jobs as soon as it can, and does nothing while i
   })
 }
 
+test "a scheduler takes its jobs in the order that they arrived" (sample: SmallSample) {
+  var simulation = simulation_of(sample.text(), sample.conditions()), taken = List<JobId>()
+  simulation.run((_, happening) => if happening is :arrived(job) {
+    expect taken.all(earlier => sample.may_precede(earlier, job))
+    taken.push(job)
+  })
+}
+
+test "it doesn't matter how a silence is split into lines" (sample: SmallSample) {
+  expect completions(sample.text_with_split_pauses(), sample.conditions())
+    == completions(sample.text(), sample.conditions())
+}
+
 test "the times and the traffic that are reported are those that were seen" (sample: SmallSample) {
   jobs = sample.jobs()
   durations = jobs.map(job => job.durations())

@@ -87,6 +87,22 @@ test "its times match workers that run their tasks in the order that they were s
   for job, time in expected { expect (time is none) == (sample.start_of(job) is none) }
 }
 
+// Every message takes 1ms, so each worker gets its tasks in the order that they were sent.
+test "a scheduler places its jobs in the order that they arrived" (sample: SmallSample) {
+  for worker in run(sample.text(), Conditions { ..exact, seed: Int(sample.seed) }).workers {
+    var jobs = worker.received.map(task => task.job)
+    jobs.dedup()
+    for at, job in jobs {
+      expect jobs[..at].all(earlier => sample.may_precede(earlier, job))
+    }
+  }
+}
+
+test "it doesn't matter how a silence is split into lines" (sample: SmallSample) {
+  expect run(sample.text_with_split_pauses(), sample.conditions()).score.completions()
+    == run(sample.text(), sample.conditions()).score.completions()
+}
+
 test "a task is sent again 1ms after the slowest round trip, once its scheduler can" {
   text = "workers 1\njob a at 0s 10ms\nsilence 0 from 1ms to 50ms"
   expect run("workers 1\njob a at 0s 10ms").network.traffic.sent == 2

@@ -108,6 +108,13 @@ pub fn Sample.start_of(self, job: Int) -> Duration? {
   none
 }
 
+// Says whether a scheduler that takes job `first` before job `second` is taking them in order.
+pub fn Sample.may_precede(self, first: Int, second: Int) -> Bool {
+  jobs = @jobs()
+  @scheduler_of(first) != @scheduler_of(second)
+    or (jobs[first].arrival_ms, first) <= (jobs[second].arrival_ms, second)
+}
+
 // Checks how often each task of each job ran.
 pub fn Sample.check_runs(self, runs: [List<Int>], completions: [Duration?]) {
   for job, counts in runs {
@@ -150,6 +157,21 @@ pub fn Sample.text(self) -> Text {
   for pause in @pauses {
     text += "silence {pause.scheduler % @schedulers} from {pause.start_ms}ms"
     text += if pause.is_for_good { "\n" } else { " to {pause.end_ms()}ms\n" }
+  }
+
+  text
+}
+
+// Describes the same workload, with each pause as two silences that touch or overlap.
+pub fn Sample.text_with_split_pauses(self) -> Text {
+  var text = Sample { ..self, pauses: [] }.text()
+  for at, pause in @pauses {
+    line = "silence {pause.scheduler % @schedulers} from"
+    middle_us = (pause.start_ms + pause.end_ms()) * 500
+    overlap_us = if at % 2 == 0 { (pause.end_ms() - pause.start_ms) * 400 } else { 0 }
+    text += "{line} {middle_us - overlap_us}us"
+    text += if pause.is_for_good { "\n" } else { " to {pause.end_ms()}ms\n" }
+    text += "{line} {pause.start_ms}ms to {middle_us}us\n"
   }
 
   text
