@@ -22,7 +22,7 @@
 - Placeholders for tasks with the same labels go to different workers, until every eligible worker has one. A replacement goes to any eligible worker.
 - A worker serves placeholders in the order that they arrived. Those that it passes over keep their places.
 - A node retries 1ms after the slowest possible round trip. A worker repeats a report that it gave up at doubling intervals, up to 16 times that long, so it may take that long to notice that a scheduler is back. It also repeats it whenever that scheduler sends it anything else.
-- A silent scheduler is paused, and forgets nothing. Jobs that arrive meanwhile start when it's back, and the delay counts toward their times. No other scheduler takes them over.
+- A silent scheduler is paused, and forgets nothing. Silences that touch or overlap count as one. Jobs that arrive meanwhile start when it's back, in the order that they arrived, and the delay counts toward their times. No other scheduler takes them over.
 - Workers never fail.
 - A task that no single worker can run is refused when the workload is read, and so are two jobs with the same name.
 - Times are rounded down to a microsecond. A run that would pass the clock's end, at about 36,000 years, fails. A count is at most 4,294,967,295.

@@ -6,8 +6,9 @@ import ./experiment { Conditions, Score }
 import ./network { Network }
 import ./protocol { Placeholder, ToScheduler, ToWorker }
 import ./scheduler { Scheduler }
+import ./silence { Silence }
 import ./worker { Worker }
-import ./workload { JobId, Silence, Task, Workload }
+import ./workload { JobId, Task, Workload }
 
 type Event =
   | arrival(JobId)

@@ -60,6 +60,11 @@ test "a job that arrives at a silent scheduler starts when it's back" {
   expect completions(text) == [2098ms]
 }
 
+test "a run ends at once if a long silence leads into one that's for good" {
+  text = "workers 1\njob a at 0s 1ms\nsilence 0 from 1ms to 1y\nsilence 0 from 1y"
+  expect completions(text) == [none]
+}
+
 // Returns the workers that each job's placeholders are left with.
 fn sampled_workers(text: Str, conditions: Conditions = exact) -> Map<JobId, Set<WorkerId>> {
   var simulation = simulation_of(text, conditions), sampled = Map<JobId, Set<WorkerId>>()

@@ -24,7 +24,8 @@ const end_of_time = Duration.from_seconds(Int.max_value())
 
 pub data ClockOverflow {}
 
-// `order` makes the events of one instant happen in the order that they were added.
+// `order` makes the events of one instant happen in the order that they were added, except that
+// postponed ones go first.
 type Entry<E> { time: Duration, order: Int, event: E }
 
 fn is_earlier<E>(a: Entry<E>, b: Entry<E>) -> Bool { (a.time, a.order) < (b.time, b.order) }
@@ -64,8 +65,13 @@ pub fn Network.schedule(edit self, after: Duration, take event: E) {
 }
 
 // Puts off a paused node's own event until it resumes. If it never does, the event never happens.
+// It was due before anything that's new by then, so it stays ahead of that.
 pub fn Network.postpone(edit self, resumes: Duration?, take event: E) {
-  if resumes is some(time) { @schedule(time - @now, event) }
+  require if resumes is some(time) { time >= @now }
+
+  time = resumes else return
+  @agenda.push(Entry { time, order: Int.min_value() + @added, event }, is_earlier)
+  @added += 1
 }
 
 // Sends a message, whose arrival is this event. Returns how many copies of it will arrive.

@@ -19,6 +19,16 @@ test "events happen in order of time, and then in the order that they were added
   expect drain(edit network) == [(2ms, 4), (5ms, 0)]
 }
 
+test "postponed events keep their order, and go before the others of their instant" {
+  var network = Network<Int>.new(perfect, random.new(1))
+  network.schedule(5ms, 0)
+  network.schedule(4ms, 1)
+  network.postpone(5ms, 2)
+  network.postpone(none, 3)
+  network.postpone(5ms, 4)
+  expect drain(edit network) == [(4ms, 1), (5ms, 2), (5ms, 4), (5ms, 0)]
+}
+
 test "messages are lost, repeated and reordered about as often as was asked" {
   faults = Faults { delay: 1ms, jitter: 2ms, loss: 20.0, duplicates: 50.0 }
   var network = Network<Int>.new(faults, random.new(1))

@@ -4,7 +4,8 @@ import random { Rng }
 import ./cluster { SchedulerId, WorkerId }
 import ./experiment { Conditions, Score }
 import ./network { Network }
-import ./workload { JobId, Silence, Task, Workload }
+import ./silence { Silence }
+import ./workload { JobId, Task, Workload }
 
 type Event =
   | arrival(JobId)

@@ -1,6 +1,7 @@
 // What the user supplies: a cluster and the jobs to run on it. README.md describes the format.
 import time
 import ./cluster { Cluster, Eligible, Labels, SchedulerId }
+import ./silence { Silence, Silences }
 
 const default_schedulers = 2
 
@@ -18,33 +19,26 @@ pub data Group { workers: Frozen<Eligible>, tasks: List<Task> = [] }
 // Like every time in the program, `arrival` is measured from the start of the simulation.
 pub data Job { name: Text, arrival: Duration, scheduler: SchedulerId, groups: List<Group> }
 
-// A time when a scheduler does nothing and hears nothing. With no end, it's gone for good.
-pub data Silence { start: Duration, end: Duration? }
-
 pub data Workload {
   cluster: Cluster = Cluster {},
   schedulers: Count = default_schedulers,
   jobs: List<Job> = [],
-  silences: Map<SchedulerId, List<Silence>> = Map(),
+  silences: Map<SchedulerId, Silences> = Map(),
 }
 
 pub data Invalid { message: Text }
 
 pub fn Job.task_count(self) -> Int { @groups.sum(group => group.tasks.size) }
 
-// Returns the silence that a scheduler is in at this time. Of several, it's the last to end.
+// Returns the silence that a scheduler is in at this time.
 pub fn Workload.silence_at(self, scheduler: SchedulerId, now: Duration) -> Silence? {
-  (try @silences.get(scheduler))
-    .filter(
-      silence => silence.start <= now
-        and (silence.end is none or silence.end is some(end) and now < end)
-    )
-    .max_by(silence => (silence.end is none, silence.end else 0s))
+  (try @silences.get(scheduler)).at(now)
 }
 
 type Parser {
   workload: Workload = Workload {},
   job_names: Set<Text> = Set(),
+  silences: Map<SchedulerId, List<Silence>> = Map(),
   eligible: Map<Labels, Frozen<Eligible>> = Map(),  // Jobs with the same needs share these.
 }
 
@@ -58,6 +52,7 @@ pub fn parse(text: Str) -> Workload {
   }
 
   if parser.workload.jobs.is_empty() { fail Invalid { message: "there are no jobs" } }
+  for id, written in parser.silences { parser.workload.silences[id] = Silences(written) }
   parser.workload
 }
 
@@ -93,7 +88,7 @@ fn Parser.read_line(edit self, words: [Str]) {
 // Jobs and silences are checked against the cluster as they're read, so it mustn't change
 // afterward.
 fn Parser.check_cluster_may_change(self) {
-  if not (@workload.jobs.is_empty() and @workload.silences.is_empty()) {
+  if not (@workload.jobs.is_empty() and @silences.is_empty()) {
     fail Invalid { message: "schedulers and workers have to come first" }
   }
 }
@@ -130,7 +125,7 @@ fn Parser.add_silence(edit self, scheduler: Str, start: Duration, end: Duration?
     fail Invalid { message: "a silence has to end after it begins" }
   }
 
-  @workload.silences.get_or_insert(id, []).push(Silence { start, end })
+  @silences.get_or_insert(id, []).push(Silence { start, end })
 }
 
 fn Parser.workers_with(edit self, needs: Labels) -> Frozen<Eligible> {

@@ -71,10 +71,10 @@ test "jobs go to the schedulers in turn, unless they name one" {
 test "a silence includes its start and not its end" {
   work = parse(sample)
   expect work.silence_at(0, 10ms) is none and work.silence_at(1, 9ms) is none
-  expect work.silence_at(1, 10ms) == Silence { start: 10ms, end: 30ms }
-  expect work.silence_at(1, 20ms) == Silence { start: 20ms, end: 40ms }
+  expect work.silence_at(1, 10ms) == Silence { start: 10ms, end: 40ms }
+  expect work.silence_at(1, 20ms) == Silence { start: 10ms, end: 40ms }
   expect work.silence_at(1, 40ms) is none
-  expect work.silence_at(2, 1s) == Silence { start: 1s, end: none }
+  expect work.silence_at(2, 1s) == Silence { start: 0s, end: none }
 }
 
 fn complaint(text: Str) -> Text {
