@@ -1,4 +1,5 @@
 // The times when a scheduler does nothing and hears nothing.
+import cost
 
 // A silence includes its start and not its end. With no end, the scheduler is gone for good.
 pub data Silence { start: Duration, end: Duration? }
@@ -66,6 +67,9 @@ pub fn Silences.at(self, now: Duration) -> Silence? {
         if now <= later and not silence.is_over_at(later) { is_silent(@merged, later) }
       }
   }
+
+  // This is asked at each of a scheduler's events, so it has to be quick however many there are.
+  claim cost.steps() <= 100
 
   @merged.first_where(silence => silence.start <= now and not silence.is_over_at(now))
 }
