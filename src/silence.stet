@@ -71,5 +71,7 @@ pub fn Silences.at(self, now: Duration) -> Silence? {
   // This is asked at each of a scheduler's events, so it has to be quick however many there are.
   claim cost.steps() <= 100
 
-  @merged.first_where(silence => silence.start <= now and not silence.is_over_at(now))
+  begun = @merged.partition_point(silence => silence.start <= now)
+  latest = try @merged[..begun].last()
+  if latest.is_over_at(now) { none } else { latest }
 }
