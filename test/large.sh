@@ -33,3 +33,16 @@ awk 'BEGIN {
 }' > pauses
 timeout 60 "$PROGRAM" pauses --summary > out
 grep -q 'jobs finished  *200000 of 200000  *200000 of 200000$' out
+
+# Each of 200,000 tasks has to run on one of the three workers that hold its block of data. That
+# takes a few seconds, and would take minutes if each block were looked for on every worker.
+awk 'BEGIN {
+  for (worker = 0; worker < 21000; worker++) {
+    printf "workers 1"
+    for (block = worker % 7000; block < 200000; block += 7000) printf " block%d", block
+    print ""
+  }
+  for (block = 0; block < 200000; block++) printf "job j%d at %d0us 100ms:block%d\n", block, block, block
+}' > blocks
+timeout 60 "$PROGRAM" blocks --summary > out
+grep -q 'jobs finished  *200000 of 200000  *200000 of 200000$' out
