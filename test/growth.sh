@@ -1,0 +1,52 @@
+#!/bin/sh
+# Makes each part of a workload very large in turn, and runs it through the built program, $PROGRAM.
+# Each run takes a few seconds, and would take minutes if its time grew with the square of n.
+set -eu
+
+# Takes a title, and the awk statements that print a workload.
+expect_quick() {
+  awk -v n=200000 "BEGIN { $2 }" > jobs
+  timeout 60 "$PROGRAM" jobs --summary > out || { echo "$1: too slow, or failed"; exit 1; }
+  awk '$1 == "jobs" { ok = $3 == $5 && $6 == $8 } END { exit !ok }' out \
+    || { echo "$1: $(cat out)"; exit 1; }
+}
+
+expect_quick 'a pause after each job' '
+  print "workers 100"
+  for (i = 0; i < n; i++) {
+    printf "job j%d at %dms via 0 50ms\n", i, i * 100
+    printf "silence 0 from %dms to %dms\n", i * 100 + 60, i * 100 + 70
+  }'
+
+expect_quick 'silences that touch, written backward' '
+  print "workers 100"
+  for (i = n; i > 0; i--) {
+    printf "job j%d at %dms via 0 50ms\n", i, i
+    printf "silence 0 from %dms to %dms\n", i, i + 1
+  }'
+
+expect_quick 'a scheduler for each job' '
+  printf "schedulers %d\nworkers %d\n", n, n / 10
+  for (i = 0; i < n; i++) printf "job j%d at 0s 50ms\n", i'
+
+expect_quick 'one job whose tasks all take different times' '
+  printf "workers 100\njob a at 0s"
+  for (i = 0; i < n; i++) printf " %dus", i'
+
+expect_quick 'a block of data for each job, on three of many workers' '
+  for (worker = 0; worker < 21000; worker++) {
+    printf "workers 1"
+    for (i = worker % 7000; i < n; i += 7000) printf " block%d", i
+    print ""
+  }
+  for (i = 0; i < n; i++) printf "job j%d at %d0us 100ms:block%d\n", i, i, i'
+
+expect_quick 'a block of data for each job, on all of a few workers' '
+  printf "workers 3"
+  for (i = 0; i < n; i++) printf " block%d", i
+  print ""
+  for (i = 0; i < n; i++) printf "job j%d at %dms 1ms:block%d\n", i, i, i'
+
+expect_quick 'a rare label between two common ones' '
+  for (i = 0; i < n; i++) printf "workers 1 arm host%d ssd\n", i
+  for (i = 0; i < n; i++) printf "job j%d at 0s 50ms:arm,host%d,ssd\n", i, i'
