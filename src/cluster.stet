@@ -5,8 +5,42 @@ pub type WorkerId = Int
 pub type SchedulerId = Int
 pub type Labels = List<Text>
 
-// A worker's id is its position in `workers`.
-pub data Cluster { workers: List<Labels> = [] }
+pub type Cluster {
+  pub readonly workers: List<Labels> = [],  // A worker's id is its position here.
+  by_label: Map<Text, Set<WorkerId>> = Map(),
+}
+  claim every label: Text, worker: WorkerId {
+    is_listed(@by_label, label, worker)
+      == (0 <= worker < @workers.size and @workers[worker].has(label))
+  }
+
+fn is_listed(by_label: Map<Text, Set<WorkerId>>, label: Text, worker: WorkerId) -> Bool {
+  by_label.get(label) is some(workers) and workers.has(worker)
+}
+
+fn ids_in(start: Size, end: Size) -> List<WorkerId> {
+  claim every worker: WorkerId { result.has(worker) == (start <= worker < end) }
+
+  List.filled_by(end - start, at => start + at)
+}
+
+pub fn Cluster.new() -> Cluster { Cluster {} }
+
+pub fn Cluster.add_workers(edit self, count: Size, labels: Labels) {
+  claim @workers == old @workers + List.filled(count, labels)
+
+  first = @workers.size
+  @workers.grow_by(count, labels)
+  for done, label in labels {
+    invariant every other: Text, worker: WorkerId {
+      is_listed(@by_label, other, worker)
+        == (is_listed(old @by_label, other, worker)
+          or (first <= worker < first + count and labels[..done].has(other)))
+    }
+
+    @by_label.get_or_insert(label, Set()).extend(ids_in(first, first + count))
+  }
+}
 
 // The workers that may run some task. The fewer they are, the more restricted the task is.
 pub type Eligible { pub readonly ids: List<WorkerId> }
@@ -25,11 +59,13 @@ pub fn Cluster.eligible(self, needs: [Text]) -> Eligible? {
     every at in 1..found.ids.size { found.ids[at - 1] < found.ids[at] }
   }
 
-  var ids = List<WorkerId>()
-  for worker, labels in @workers {
-    if needs.all(label => labels.has(label)) { ids.push(worker) }
+  // Only the workers that have the rarest of the labels are looked at.
+  candidates = match needs.min_by(label => @by_label.get(label)?.size else 0) {
+    some(rarest) => (try @by_label.get(rarest)).keys().sorted()
+    none => ids_in(0, @workers.size)
   }
 
+  ids = candidates.filter(worker => needs.all(label => is_listed(@by_label, label, worker)))
   if ids.is_empty() { none } else { Eligible { ids } }
 }
 

@@ -1,13 +1,18 @@
 import random
 
-fn mixed() -> Cluster { Cluster { workers: [[], ["gpu"], ["ssd"], ["ssd", "gpu"]] } }
+fn mixed() -> Cluster {
+  kinds: List<Labels> = [[], ["gpu"], ["ssd"], ["ssd", "gpu"]]
+  var cluster = Cluster()
+  for labels in kinds { cluster.add_workers(1, labels) }
+  cluster
+}
 
 test "a worker is eligible if it has every label that's needed" {
   expect mixed().eligible([])?.ids == [0, 1, 2, 3]
   expect mixed().eligible(["gpu"])?.ids == [1, 3]
   expect mixed().eligible(["gpu", "ssd"])?.ids == [3]
   expect mixed().eligible(["gpu", "tape"]) is none
-  expect Cluster {}.eligible([]) is none
+  expect Cluster().eligible([]) is none
 }
 
 test "a sample is spread as evenly as it can be" (seed: u8, count: u8) {

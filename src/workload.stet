@@ -20,7 +20,7 @@ pub data Group { workers: Frozen<Eligible>, tasks: List<Task> = [] }
 pub data Job { name: Text, arrival: Duration, scheduler: SchedulerId, groups: List<Group> }
 
 pub data Workload {
-  cluster: Cluster = Cluster {},
+  cluster: Cluster = Cluster(),
   schedulers: Count = default_schedulers,
   jobs: List<Job> = [],
   silences: Map<SchedulerId, Silences> = Map(),
@@ -65,7 +65,7 @@ fn Parser.read_line(edit self, words: [Str]) {
     }
     ["workers", count, ..] => {
       @check_cluster_may_change()
-      @workload.cluster.workers.grow_by(parse_count(count), parse_labels(words[2..]))
+      @workload.cluster.add_workers(parse_count(count), parse_labels(words[2..]))
     }
     ["job", name, "at", arrival, "via", scheduler, ..] => {
       @add_job(name, parse_time(arrival), @parse_scheduler(scheduler), words[6..])
