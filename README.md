@@ -72,7 +72,7 @@ Schedulers and workers come first. Jobs can be in any order.
 - It sets an alarm for the fixed wait as it starts to wait for an answer, and stops waiting when that rings. It then waits for none of that scheduler's placeholders until the scheduler answers its report that it gave up.
 - It keeps each placeholder until it's canceled, given up or has started a task, and is never idle while it has one from a scheduler that isn't being passed over. It never calls back about one after its cancel has arrived.
 - It repeats a callback for as long as it waits, and a report that it gave up until that's answered. That is, each of these sets an alarm, and is sent again when that rings. Any other message from that scheduler prompts the report too.
-- It runs one task at a time, and only one that it was granted while it waited.
+- It runs one task at a time, and only one that it was granted while it waited. It's only busy while it runs one.
 
 **No task runs twice.** That's proved of any number of schedulers, jobs and workers together, on a network that may lose, repeat, reorder or make up any message, except that it can't make up a grant or a worker's report that it gave up (src/at_most_once.stet). That network is a model, so the simulator's own wiring isn't part of this proof.
 

@@ -93,7 +93,12 @@ pub fn Ledger.new(groups: [Group]) -> Ledger {
 
 pub fn Ledger.task(self, slot: Slot) -> Task { @pools[slot.pool].group.tasks[slot.at] }
 
-pub fn Ledger.has_waiting(self) -> Bool { @pools.any(pool => pool.has_waiting()) }
+pub fn Ledger.has_waiting(self) -> Bool {
+  // The rules about leftovers call this too, so they'd share any mistake in it.
+  claim result == any pool in @pools { pool.holders.has(none) }
+
+  @pools.any(pool => pool.has_waiting())
+}
 
 pub spec fn Ledger.holder(self, slot: Slot) -> Placeholder? {
   try (try @pools.get(slot.pool)).holders.get(slot.at)

@@ -149,7 +149,12 @@ pub fn Worker.handle(edit self, event: Event) -> List<Action> {
     @activity == old @activity
   }
 
-  // So a placeholder starts at most one task, and none if the worker says that it gave up.
+  // Only a task's end frees a busy worker, so it's never busy without having started one.
+  claim if @activity is :running(task) and @activity != old @activity {
+    event is :message(placeholder, _) and result.has(:start(placeholder, task))
+  }
+
+  // A placeholder starts at most one task, and none if the worker says that it gave up.
   claim every placeholder, stage in old @stages {
     if stage is :started | :canceled | :given_up { @stages.get(placeholder) == stage }
   }
