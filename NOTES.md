@@ -5,6 +5,8 @@
 - **What makes a task more restricted?** Fewer workers can run it, however many labels it names.
 - **What becomes of a task whose hand-over is lost until the worker stops waiting?** The worker says that it gave up, and only then is the task offered to others. A stale copy of the callback still gets the same task, which the worker ignores.
 - **Is the fixed wait for each placeholder, or for each scheduler?** For each scheduler. After one wait, a worker passes over all of that scheduler's placeholders until the scheduler answers its report that it gave up. Before that wait, it may still be waiting for answers that were sent just before the silence, for up to the time that a message takes.
+- **Should a worker ever stop trying to reach a silent scheduler?** It doesn't, so a silence of hours is slow to simulate, and its reports swamp the count of messages. Backing off without a limit would be quick, but a worker could then miss the scheduler's return for as long again.
+- **How large may a workload be?** The spec gives no size, so none is refused. README.md lists what makes a run slow or too large. Indexes would speed up a job with tens of thousands of different constraints, or a worker with that many schedulers, but would complicate the nodes' rules.
 
 ## Rules that must always hold
 1. A repeated callback gets the same task, and never uses up a second one.
@@ -23,7 +25,8 @@
 - A worker serves placeholders in the order that they arrived. Those that it passes over keep their places.
 - A node retries 1ms after the slowest possible round trip. A worker repeats a report that it gave up at doubling intervals, up to 16 times that long, so it may take that long to notice that a scheduler is back. It also repeats it whenever that scheduler sends it anything else.
 - A silent scheduler is paused, and forgets nothing. Silences that touch or overlap count as one. Jobs that arrive meanwhile start when it's back, in the order that they arrived, and the delay counts toward their times. No other scheduler takes them over.
+- Once a scheduler is gone for good, workers' regular reports to it are left out of the run, and so aren't traced or counted.
 - Workers never fail.
 - A task that no single worker can run is refused when the workload is read, and so are two jobs with the same name.
-- Times are rounded down to a microsecond. A run that would pass the clock's end, at about 36,000 years, fails. A count is at most 4,294,967,295.
+- Times are rounded down to a microsecond. A run fails if anything, even an alarm that's no longer needed, falls past the clock's end at about 36,000 years. A count is at most 4,294,967,295.
 - The summary's times only cover the jobs that finished both ways. A median or a percentile is the nearest rank, so it's always some job's time.

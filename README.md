@@ -42,9 +42,12 @@ A job's time runs from its arrival until its last task ends. To follow every mes
 | `--until TIME` | | stop at this simulated time |
 | `--summary` | | leave out the line for each job |
 
-It exits with 1 for a bad workload, 2 for a bad option or an unreadable file, and 3 if output was lost. An unfinished job isn't an error.
+It exits with 1 for a bad workload, 2 for a bad option or an unreadable file, 3 if output was lost, and 141 if its reader went away. An unfinished job isn't an error.
 
-A million tasks take about 10 seconds and 600 MB, and nothing limits a workload to what fits in memory. Late binding needs several messages in a row to get through, so above about 90% loss a run takes very long, unless `--until` ends it. So does one with a silence that ends after months, since workers keep trying to reach the scheduler.
+A million tasks take about 10 seconds and 600 MB. Nothing limits a workload to what fits in memory, so one that's far too large crashes or is killed. These make a run slow:
+- **Heavy loss.** Late binding needs several messages in a row to get through, so above about 90% loss a run takes very long, unless `--until` ends it.
+- **A long silence that ends, or a long `--wait` for a silent scheduler.** Workers keep trying to reach it, and each try is simulated. An hour's silence with 1,000 such workers takes about 12 seconds, and a year's with one takes minutes.
+- **Many different sets of labels in one job, or many schedulers in one worker's queue.** The time grows with the square of either. With 20,000, it's 2 or 3 seconds.
 
 ## The workload
     schedulers 3                  # 2 if this is left out. They're numbered from 0.
@@ -78,7 +81,9 @@ Schedulers and workers come first. Jobs can be in any order.
 
 **The simulator** gives late binding and random placement the same options, as they were parsed. Every worker has the `--wait` that was asked for, and every scheduler the `--probes`. The clock never goes back, or passes an event that's still on its agenda. Neither run's clock passes `--until`, and neither run succeeds while an event is still due by then.
 
-Each of these is about calls that return, so none says that a run ends or can't panic.
+**Joining a scheduler's silences** changes no moment of them. Looking one up takes at most 100 steps, finds one exactly when the scheduler is silent, and gives the time when it's next awake.
+
+Each of these is about calls that return, so none says that a whole run ends or can't panic.
 
 ## What's checked at run time
 A scheduler panics at an event about a job that it doesn't have, or about a placeholder number that it hasn't reached, and if it's given the same job twice. That the simulator never does so is only tested.
@@ -89,6 +94,7 @@ Generated runs have up to 60% loss, repeated and reordered messages, and silence
 - Each task runs once, for its own length of time, on a free worker that has its labels.
 - Each first grant is of the most restricted task, every leftover is sent a cancel, and a worker stops calling back once that has reached it.
 - No wait is longer than `--wait`, and a worker's wait runs out at most once in each silence. In all, it waits for a silent scheduler for at most that long, plus the time that a message can take. A silent scheduler sends nothing.
+- A scheduler takes its jobs in the order that they arrived, and it doesn't matter how a silence is split into lines.
 - The times and the counts of messages are those that were seen, and `--until` changes nothing but which jobs finish.
 
 So passing each event to the right node, carrying out its actions and ringing alarms on time are tested, and not proved. So are these:
@@ -96,6 +102,7 @@ So passing each event to the right node, carrying out its actions and ringing al
 - That a worker serves its placeholders in order, and how long it leaves between reports.
 - Reading the options and the workload, which includes giving each task its own number.
 - The network's faults, random placement, the report and the trace. The example above is one of the tests.
+- That runs stay quick with 200,000 jobs, workers, silences or labels (test/growth.sh).
 
 ## The code
-The nodes' rules are in src/scheduler.stet (with dispatch.stet and ledger.stet, for one job) and src/worker.stet, and their messages are in src/protocol.stet. They use no clock or network: each takes an event and returns actions. src/late_binding.stet and src/random_placement.stet run the two experiments on src/network.stet.
+The nodes' rules are in src/scheduler.stet (with dispatch.stet and ledger.stet, for one job) and src/worker.stet, and their messages are in src/protocol.stet. They use no clock or network: each takes an event and returns actions. src/late_binding.stet and src/random_placement.stet run the two experiments on src/network.stet, and src/silence.stet says when a scheduler is silent.
