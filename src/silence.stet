@@ -37,19 +37,10 @@ pub fn Silences.new(written: [Silence]) -> Silences {
       every at in done..in_order.size { silence.start <= in_order[at].start }
     }
 
-    spec was = merged
     if edit merged.last() is some(last) and not last.ends_before(next.start) {
       last.end = if (last.end, next.end) is (some(a), some(b)) { max(a, b) } else { none }
     } else {
       merged.push(next)
-    }
-
-    prove every now: Duration {
-      is_silent(merged, now) == (is_silent(was, now) or next.covers(now))
-    }
-
-    prove every now: Duration {
-      is_silent(in_order[..done + 1], now) == (is_silent(in_order[..done], now) or next.covers(now))
     }
   }
 
