@@ -46,7 +46,7 @@ It exits with 1 for a bad workload, 2 for a bad option or an unreadable file, 3 
 
 A million tasks take about 10 seconds and 600 MB. Nothing limits a workload to what fits in memory, so one that's far too large crashes or is killed. These make a run slow:
 - **Heavy loss.** Late binding needs several messages in a row to get through, so above about 90% loss a run takes very long, unless `--until` ends it.
-- **A long silence that ends, or a long `--wait` for a silent scheduler.** Workers keep trying to reach it, and each try is simulated. An hour's silence with 1,000 such workers takes about 12 seconds, and a year's with one takes minutes.
+- **A long silence that ends, or a long `--wait` for a silent scheduler.** Workers keep trying to reach it, and each try is simulated. An hour's silence with 1,000 such workers takes about 12 seconds, and a week's with one takes a second.
 - **Many different sets of labels in one job, or many schedulers in one worker's queue.** The time grows with the square of either. With 20,000, it's 2 or 3 seconds.
 
 ## The workload
