@@ -81,9 +81,9 @@ Schedulers and workers come first. Jobs can be in any order.
 
 **The simulator** gives late binding and random placement the same options, as they were parsed. Every worker has the `--wait` that was asked for, and every scheduler the `--probes`. The clock never goes back, or passes an event that's still on its agenda. Neither run's clock passes `--until`, and neither run succeeds while an event is still due by then.
 
-**Joining a scheduler's silences** changes no moment of them. Looking one up takes at most 100 steps, finds one exactly when the scheduler is silent, and gives the time when it's next awake.
+**Joining a scheduler's silences** changes no moment of them. A lookup finds one exactly when the scheduler is silent, and gives the time when it's next awake.
 
-Each of these is about calls that return, so none says that a whole run ends or can't panic.
+Each of these is about calls that return, so none says that a run ends or can't panic.
 
 ## What's checked at run time
 A scheduler panics at an event about a job that it doesn't have, or about a placeholder number that it hasn't reached, and if it's given the same job twice. That the simulator never does so is only tested.

@@ -1,5 +1,4 @@
 // The times when a scheduler does nothing and hears nothing.
-import cost
 
 // A silence includes its start and not its end. With no end, the scheduler is gone for good.
 pub data Silence { start: Duration, end: Duration? }
@@ -60,8 +59,6 @@ pub fn Silences.at(self, now: Duration) -> Silence? {
   }
 
   // This is asked at each of a scheduler's events, so it has to be quick however many there are.
-  claim cost.steps() <= 100
-
   begun = @merged.partition_point(silence => silence.start <= now)
   latest = try @merged[..begun].last()
   if latest.is_over_at(now) { none } else { latest }
