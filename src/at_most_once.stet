@@ -6,13 +6,13 @@
 import random
 import ./cluster { SchedulerId, WorkerId }
 import ./dispatch
-import ./ledger { Ledger, Slot }
+import ./ledger { Entry, Ledger }
 import ./protocol { Placeholder, Timing }
 import ./scheduler { Scheduler }
 import ./worker { Worker }
 import ./workload { Count, Group, JobId, Task }
 
-pub data Run { slot: Slot, task: Task, placeholder: Placeholder }
+pub data Run { entry: Entry, task: Task, placeholder: Placeholder }
 
 pub type System {
   schedulers: List<Scheduler>,
@@ -29,16 +29,16 @@ pub type System {
   // That's because a placeholder that has run its task holds it for good,
   claim every run in @runs {
     ledger_of(@schedulers, run.placeholder) is some(book)
-      and book.holder(run.slot) == run.placeholder
-      and book.pools[run.slot.pool].group.tasks[run.slot.at] == run.task
+      and book.holder(run.entry) == run.placeholder
+      and book.pools[run.entry.pool].group.tasks[run.entry.at] == run.task
       and stage(@workers, run.placeholder) == :started
   }
 
   // since a granted task is only taken back from a worker that says it gave up,
   claim every placeholder: Placeholder {
     if ledger_of(@schedulers, placeholder) is some(book)
-        and book.answers.get(placeholder) is some(:task(slot)) {
-      book.holder(slot) == placeholder or @give_ups.has(placeholder)
+        and book.answers.get(placeholder) is some(:task(entry)) {
+      book.holder(entry) == placeholder or @give_ups.has(placeholder)
     }
   }
 
@@ -55,7 +55,7 @@ pub type System {
 spec fn is_same_task(a: Run, b: Run) -> Bool {
   a.placeholder.scheduler == b.placeholder.scheduler
     and a.placeholder.job == b.placeholder.job
-    and a.slot == b.slot
+    and a.entry == b.entry
 }
 
 spec fn ledger_of(schedulers: [Scheduler], placeholder: Placeholder) -> Ledger? {
@@ -64,8 +64,8 @@ spec fn ledger_of(schedulers: [Scheduler], placeholder: Placeholder) -> Ledger? 
 
 spec fn is_granted(schedulers: [Scheduler], placeholder: Placeholder, task: Task) -> Bool {
   ledger_of(schedulers, placeholder) is some(book)
-    and book.answers.get(placeholder) is some(:task(slot))
-    and book.pools[slot.pool].group.tasks[slot.at] == task
+    and book.answers.get(placeholder) is some(:task(entry))
+    and book.pools[entry.pool].group.tasks[entry.at] == task
 }
 
 spec fn stage(workers: [Worker], placeholder: Placeholder) -> worker.Stage? {
@@ -146,7 +146,7 @@ pub fn System.at_worker(edit self, id: WorkerId, event: worker.Event) {
   prove actions.count(action => action is :start(_, _)) <= 1
   if actions.first_where(action => action is :start(_, _)) is some(:start(placeholder, task)) {
     answer = @schedulers[placeholder.scheduler].jobs[placeholder.job].ledger.answers[placeholder]
-    :task(slot) = answer else panic("it was granted a task")
-    @runs.push(Run { slot, task, placeholder })
+    :task(entry) = answer else panic("it was granted a task")
+    @runs.push(Run { entry, task, placeholder })
   }
 }

@@ -122,14 +122,14 @@ fn Dispatch.answer(edit self, placeholder: Placeholder, edit rng: Rng) -> List<S
 
   answer = @ledger.answer(placeholder)
   message: ToWorker = match answer {
-    :task(slot) => :grant(@ledger.task(slot))
+    :task(entry) => :grant(@ledger.task(entry))
     :nothing => :cancel
   }
 
   var sends: List<Send> = [Send { placeholder, message }]
 
   // If a more restricted task took this placeholder, the pool that it was left for has lost it.
-  if answer is :task(slot) and @open.get(placeholder)?.pool == slot.pool {
+  if answer is :task(entry) and @open.get(placeholder)?.pool == entry.pool {
     @open.swap_remove(placeholder)
   } else {
     sends += @replace(placeholder, edit rng)
@@ -148,7 +148,10 @@ fn Dispatch.take_back(edit self, placeholder: Placeholder, edit rng: Rng) -> Lis
   // A callback that this report overtook mustn't be given a task that nobody will run.
   @ledger.cancel(placeholder)
   var sends = [Send { placeholder, message: :noted }] + @replace(placeholder, edit rng)
-  if @ledger.take_back(placeholder) is some(slot) { sends += @place(slot.pool, @probes, edit rng) }
+  if @ledger.take_back(placeholder) is some(entry) {
+    sends += @place(entry.pool, @probes, edit rng)
+  }
+
   sends
 }
 

@@ -51,9 +51,9 @@ fn Pool.put_back(edit self, at: Size) {
 }
 
 // Where a task is in a ledger.
-pub data Slot { pool: Size, at: Size }
+pub data Entry { pool: Size, at: Size }
 
-pub type Answer = task(Slot) | nothing
+pub type Answer = task(Entry) | nothing
 
 pub type Ledger {
   pub readonly pools: List<Pool>,
@@ -61,16 +61,16 @@ pub type Ledger {
 }
   // A task only goes to a worker that meets its constraints.
   claim every placeholder, answer in @answers {
-    if answer is :task(slot) {
-      slot.pool < @pools.size
-        and slot.at < @pools[slot.pool].holders.size
-        and @pools[slot.pool].group.workers.ids.has(placeholder.worker)
+    if answer is :task(entry) {
+      entry.pool < @pools.size
+        and entry.at < @pools[entry.pool].holders.size
+        and @pools[entry.pool].group.workers.ids.has(placeholder.worker)
     }
   }
 
   // A placeholder only holds the task that it was answered with.
-  claim every slot: Slot {
-    if @holder(slot) is some(placeholder) { @answers.get(placeholder) == :task(slot) }
+  claim every entry: Entry {
+    if @holder(entry) is some(placeholder) { @answers.get(placeholder) == :task(entry) }
   }
 
   // A placeholder's answer never changes, and nor do the tasks.
@@ -91,7 +91,7 @@ pub fn Ledger.new(groups: [Group]) -> Ledger {
   Ledger { pools: groups.map(group => Pool(group)) }
 }
 
-pub fn Ledger.task(self, slot: Slot) -> Task { @pools[slot.pool].group.tasks[slot.at] }
+pub fn Ledger.task(self, entry: Entry) -> Task { @pools[entry.pool].group.tasks[entry.at] }
 
 pub fn Ledger.has_waiting(self) -> Bool {
   // The rules about leftovers call this too, so they'd share any mistake in it.
@@ -100,8 +100,8 @@ pub fn Ledger.has_waiting(self) -> Bool {
   @pools.any(pool => pool.has_waiting())
 }
 
-pub spec fn Ledger.holder(self, slot: Slot) -> Placeholder? {
-  try (try @pools.get(slot.pool)).holders.get(slot.at)
+pub spec fn Ledger.holder(self, entry: Entry) -> Placeholder? {
+  try (try @pools.get(entry.pool)).holders.get(entry.at)
 }
 
 pub spec fn has_task_for(pool: Pool, worker: WorkerId) -> Bool {
@@ -111,12 +111,12 @@ pub spec fn has_task_for(pool: Pool, worker: WorkerId) -> Bool {
 pub spec fn is_best_answer(pools: [Pool], worker: WorkerId, answer: Answer) -> Bool {
   match answer {
     :nothing => every pool in pools { not has_task_for(pool, worker) }
-    :task(slot) => pools.get(slot.pool) is some(chosen)
+    :task(entry) => pools.get(entry.pool) is some(chosen)
       and chosen.group.workers.ids.has(worker)
-      and slot.at < chosen.holders.size
-      and chosen.holders[slot.at] is none
-      and (every earlier in 0..slot.at { chosen.holders[earlier] is not none })
-      and is_most_restricted(pools, worker, slot.pool)
+      and entry.at < chosen.holders.size
+      and chosen.holders[entry.at] is none
+      and (every earlier in 0..entry.at { chosen.holders[earlier] is not none })
+      and is_most_restricted(pools, worker, entry.pool)
   }
 }
 
@@ -164,12 +164,12 @@ pub fn Ledger.answer(edit self, placeholder: Placeholder) -> Answer {
   claim (old @answers).has(placeholder) or is_best_answer(old @pools, placeholder.worker, result)
 
   // The placeholder then holds that task, and no other task changes hands.
-  claim every slot: Slot {
-    @holder(slot)
-      == if result == :task(slot) and not (old @answers).has(placeholder) {
+  claim every entry: Entry {
+    @holder(entry)
+      == if result == :task(entry) and not (old @answers).has(placeholder) {
         placeholder
       } else {
-        (old self).holder(slot)
+        (old self).holder(entry)
       }
   }
 
@@ -177,7 +177,7 @@ pub fn Ledger.answer(edit self, placeholder: Placeholder) -> Answer {
   claim every at, pool in @pools {
     pool.waiting_count()
       == (old @pools)[at].waiting_count()
-        - if result is :task(slot) and slot.pool == at and not (old @answers).has(placeholder) {
+        - if result is :task(entry) and entry.pool == at and not (old @answers).has(placeholder) {
           1
         } else {
           0
@@ -186,7 +186,7 @@ pub fn Ledger.answer(edit self, placeholder: Placeholder) -> Answer {
 
   if @answers.get(placeholder) is some(earlier) { return earlier }
   answer: Answer = match most_restricted(@pools, placeholder.worker) {
-    some(pool) => :task(Slot { pool, at: @pools[pool].hand_out(placeholder) })
+    some(pool) => :task(Entry { pool, at: @pools[pool].hand_out(placeholder) })
     none => :nothing
   }
 
@@ -205,10 +205,10 @@ pub fn Ledger.cancel(edit self, placeholder: Placeholder) {
 
 // Makes the task that this placeholder holds wait again, and says which it was. This is only safe
 // once the worker has promised never to run it.
-pub fn Ledger.take_back(edit self, placeholder: Placeholder) -> Slot? {
-  claim every slot: Slot {
-    (result == slot) == ((old self).holder(slot) == placeholder)
-      and @holder(slot) == if result == slot { none } else { (old self).holder(slot) }
+pub fn Ledger.take_back(edit self, placeholder: Placeholder) -> Entry? {
+  claim every entry: Entry {
+    (result == entry) == ((old self).holder(entry) == placeholder)
+      and @holder(entry) == if result == entry { none } else { (old self).holder(entry) }
   }
 
   claim identical(@answers, old @answers)
@@ -217,10 +217,10 @@ pub fn Ledger.take_back(edit self, placeholder: Placeholder) -> Slot? {
       == (old @pools)[at].waiting_count() + if result?.pool == at { 1 } else { 0 }
   }
 
-  :task(slot) = try @answers.get(placeholder) else return none
+  :task(entry) = try @answers.get(placeholder) else return none
 
   // After a first report, the task may have gone to another placeholder, which has to keep it.
-  if @pools[slot.pool].holders[slot.at] != placeholder { return none }
-  @pools[slot.pool].put_back(slot.at)
-  slot
+  if @pools[entry.pool].holders[entry.at] != placeholder { return none }
+  @pools[entry.pool].put_back(entry.at)
+  entry
 }

@@ -12,8 +12,8 @@ fn at_worker(worker: Int, number: Int) -> Placeholder {
 
 // Calls back, and returns the number of the task that's handed over.
 fn Ledger.ask(edit self, worker: Int, number: Int) -> Int? {
-  :task(slot) = @answer(at_worker(worker, number)) else return none
-  @task(slot).number
+  :task(entry) = @answer(at_worker(worker, number)) else return none
+  @task(entry).number
 }
 
 test "a repeated callback gets the same task, and leaves the next one waiting" {
@@ -60,7 +60,7 @@ test "a canceled placeholder gets nothing, but one that has a task keeps it" {
 test "a task is taken back once, however often that's asked" {
   var ledger = ledger_of("1s")
   expect ledger.ask(0, 0) == 0
-  expect ledger.take_back(at_worker(0, 0)) == Slot { pool: 0, at: 0 }
+  expect ledger.take_back(at_worker(0, 0)) == Entry { pool: 0, at: 0 }
   expect ledger.ask(0, 0) == 0 and ledger.has_waiting()  // This is a stale copy of the callback.
   expect ledger.ask(1, 1) == 0
   expect ledger.take_back(at_worker(0, 0)) is none and not ledger.has_waiting()

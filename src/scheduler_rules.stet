@@ -3,7 +3,7 @@
 //
 // `was` and `now` are a job before and after an event, and `sends` are the messages that were sent.
 import ./dispatch { Dispatch, Event, Send }
-import ./ledger { Slot, is_best_answer }
+import ./ledger { Entry, is_best_answer }
 import ./protocol { Placeholder, ToWorker }
 import ./workload { Group }
 
@@ -69,7 +69,7 @@ pub spec fn answers_a_callback(
 ) -> Bool {
   if event is :message(:callback) {
     match now.ledger.answers.get(placeholder) {
-      some(:task(slot)) => tells(sends, placeholder, :grant(now.ledger.task(slot)))
+      some(:task(entry)) => tells(sends, placeholder, :grant(now.ledger.task(entry)))
       some(:nothing) => tells(sends, placeholder, :cancel)
       none => false
     }
@@ -85,8 +85,8 @@ pub spec fn keeps_its_answers(was: Dispatch, now: Dispatch) -> Bool {
 pub spec fn only_sends_its_answers(now: Dispatch, sends: [Send]) -> Bool {
   every send in sends {
     match send.message {
-      :grant(task) => now.ledger.answers.get(send.placeholder) is some(:task(slot))
-        and task == now.ledger.task(slot)
+      :grant(task) => now.ledger.answers.get(send.placeholder) is some(:task(entry))
+        and task == now.ledger.task(entry)
       :cancel => now.ledger.answers.get(send.placeholder) == :nothing
       :reserve | :noted => true
     }
@@ -123,8 +123,8 @@ pub spec fn only_gives_to_the_caller(
       send.placeholder == placeholder and event is :message(:callback)
     }
   })
-    and every slot: Slot {
-      if was.ledger.holder(slot) is none and now.ledger.holder(slot) is some(holder) {
+    and every entry: Entry {
+      if was.ledger.holder(entry) is none and now.ledger.holder(entry) is some(holder) {
         holder == placeholder
           and event is :message(:callback)
           and not was.ledger.answers.has(holder)
@@ -135,8 +135,8 @@ pub spec fn only_gives_to_the_caller(
 // The placeholder that's first granted a task holds it,
 pub spec fn records_each_holder(was: Dispatch, now: Dispatch) -> Bool {
   every other, answer in now.ledger.answers {
-    if answer is :task(slot) and not was.ledger.answers.has(other) {
-      now.ledger.holder(slot) == other
+    if answer is :task(entry) and not was.ledger.answers.has(other) {
+      now.ledger.holder(entry) == other
     }
   }
 }
@@ -148,9 +148,9 @@ pub spec fn keeps_each_holder(
   placeholder: Placeholder,
   event: Event,
 ) -> Bool {
-  every slot: Slot {
-    if was.ledger.holder(slot) is some(holder) {
-      now.ledger.holder(slot)
+  every entry: Entry {
+    if was.ledger.holder(entry) is some(holder) {
+      now.ledger.holder(entry)
         == if holder == placeholder and event is :message(:gave_up) { none } else { holder }
     }
   }
