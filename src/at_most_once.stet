@@ -4,7 +4,7 @@
 // may happen at the node that its placeholder names, at any time and any number of times, with two
 // exceptions: nobody hears of a grant, or that a worker gave up, unless that was sent.
 import random
-import ./cluster { SchedulerId, WorkerId }
+import ./cluster { SchedulerId, Slots, WorkerId }
 import ./dispatch
 import ./ledger { Entry, Ledger }
 import ./protocol { Placeholder, Timing }
@@ -74,7 +74,7 @@ spec fn stage(workers: [Worker], placeholder: Placeholder) -> worker.Stage? {
 
 pub fn System.new(
   schedulers: Size,
-  workers: Size,
+  workers: [Slots],
   probes: Count,
   timing: Timing,
   seed: Int,
@@ -86,7 +86,7 @@ pub fn System.new(
     nodes.push(Scheduler(id, probes, timing, random.stream(seed, id)))
   }
 
-  System { schedulers: nodes, workers: List.filled(workers, Worker(timing)) }
+  System { schedulers: nodes, workers: workers.map(slots => Worker(timing, slots)) }
 }
 
 // A new job only sends `reserve`, which a worker may hear anyway.

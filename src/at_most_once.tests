@@ -10,7 +10,7 @@ fn System.open(self, id: SchedulerId, job: JobId) -> List<Placeholder> {
 test "a task whose first grant is held up runs elsewhere, and only there" {
   groups = workload.parse("workers 2\njob a at 0s 1s").jobs[0].groups
   task = groups[0].tasks[0]
-  var system = System(1, 2, 2, timing, 1)
+  var system = System(1, [1, 1], 2, timing, 1)
   system.submit(0, 0, groups)
   first = system.open(0, 0)[0]
   system.at_worker(first.worker, :message(first, :reserve))
@@ -32,7 +32,7 @@ test "a task whose first grant is held up runs elsewhere, and only there" {
 
 test "several schedulers' jobs can share a worker" {
   jobs = workload.parse("workers 1\njob a at 0s 1s\njob b at 0s 2s\njob c at 0s 3s").jobs
-  var system = System(2, 1, 1, timing, 1)
+  var system = System(2, [1], 1, timing, 1)
   for id, job in jobs { system.submit(job.scheduler, id, job.groups) }
   placeholders = system.open(0, 0) + system.open(1, 1) + system.open(0, 2)
   for placeholder in placeholders { system.at_worker(0, :message(placeholder, :reserve)) }

@@ -1,9 +1,12 @@
 // The workers and their labels, which decide where a task may run.
 import random
 
+pub const max_slots = 1024
+
 pub type WorkerId = Int
 pub type SchedulerId = Int
 pub type Labels = List<Text>
+pub type Slots = Int where 1 <= it <= max_slots  // A worker can run this many tasks at once.
 
 pub type Cluster {
   pub readonly workers: List<Labels> = [],  // A worker's id is its position here.

@@ -14,6 +14,7 @@ type Event =
   | arrival(JobId)
   | at_scheduler(Placeholder, dispatch.Event)
   | at_worker(WorkerId, worker.Event)
+  | task_finished(WorkerId, Task)
 
 // What an onlooker sees. `copies` is 0 if the network loses the message, and 2 if it repeats it.
 pub type Happening =
@@ -46,7 +47,7 @@ pub fn Simulation.new(take workload: Frozen<Workload>, conditions: Conditions) -
 
   var network = conditions.network<Event>()
   for id, job in workload.jobs { network.schedule(job.arrival, :arrival(id)) }
-  workers = List.filled(workload.cluster.workers.size, Worker(conditions.timing()))
+  workers = List.filled(workload.cluster.workers.size, Worker(conditions.timing(), slots: 1))
   Simulation { score: Score(workload), workload, conditions, workers, network }
 }
 
@@ -72,6 +73,10 @@ fn Simulation.step(edit self) -> List<Happening>? {
       (some(silence), :reply_due) => @network.postpone(silence.end, next)
     }
     :at_worker(id, event) => if not @is_futile(event) { return @step_worker(id, event) }
+    :task_finished(id, task) => {
+      @score.finish(task, @network.now)
+      return [Happening.finished(id, task)] + @step_worker(id, :task_finished)
+    }
   }
 
   []
@@ -119,12 +124,6 @@ fn Simulation.carry_out(edit self, actions: [scheduler.Action]) -> List<Happenin
 
 fn Simulation.step_worker(edit self, id: WorkerId, event: worker.Event) -> List<Happening> {
   var happenings = List<Happening>()
-  if event is :task_finished {
-    :running(task) = @workers[id].activity else panic("a worker runs a task until it's finished")
-    @score.finish(task, @network.now)
-    happenings.push(:finished(id, task))
-  }
-
   for action in @workers[id].handle(event) {
     match action {
       :send(placeholder, message) => {
@@ -133,7 +132,7 @@ fn Simulation.step_worker(edit self, id: WorkerId, event: worker.Event) -> List<
       }
       :set_alarm(after, alarm) => @network.schedule(after, :at_worker(id, :alarm(alarm)))
       :start(_, task) => {
-        @network.schedule(task.duration, :at_worker(id, :task_finished))
+        @network.schedule(task.duration, :task_finished(id, task))
         happenings.push(:started(id, task))
       }
     }

@@ -132,7 +132,7 @@ test "on a faulty network, every task runs once, on a free worker that suits it"
 
   // No placeholder is left anywhere, unless its scheduler is gone.
   for node in simulation.workers {
-    expect node.activity is :idle
+    expect node.running == 0 and node.awaited.is_empty()
     expect node.queue.lanes.all((_, lane) => not sample.must_finish(lane[0].placeholder.job))
   }
 
@@ -172,8 +172,9 @@ test "no worker waits for an answer for longer than the fixed wait" (sample: Sam
   while simulation.step() is not none {
     now = simulation.network.now
     for node in simulation.workers {
-      :waiting(placeholder) = node.activity else continue
-      expect now - waiting_since.get_or_insert(placeholder, now) <= sample.wait.time
+      for placeholder, _ in node.awaited {
+        expect now - waiting_since.get_or_insert(placeholder, now) <= sample.wait.time
+      }
     }
   }
 }
@@ -200,12 +201,7 @@ test "a whole silence costs a worker at most one wait" (sample: SmallSample) {
   var blocked = Map<(WorkerId, Int), Duration>()  // This is kept for each worker and pause.
   loop {
     start = simulation.network.now
-    awaited = simulation.workers.filter_map(node => if node.activity is :waiting(placeholder) {
-      placeholder
-    } else {
-      none
-    })
-
+    awaited = simulation.workers.flat_map(node => node.awaited.keys())
     if simulation.step() is none { break }
     for placeholder in awaited {
       for at, pause in sample.pauses {

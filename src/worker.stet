@@ -1,6 +1,7 @@
 // The rules that a worker follows. It takes one event at a time, and returns what to do about it.
-import ./cluster { SchedulerId }
+import ./cluster { SchedulerId, Slots }
 import ./protocol { Placeholder, Timing, ToScheduler, ToWorker }
+import ./unreported { Unreported }
 import ./worker_queue { Queue }
 import ./workload { Task }
 
@@ -20,24 +21,30 @@ pub type Action =
   | set_alarm(after: Duration, Alarm)
   | start(Placeholder, Task)
 
-pub type Activity = idle | waiting(Placeholder) | running(Task)
-
 // How far a placeholder has come. The last three are final, and are remembered so that a late copy
 // of a message can't bring it back.
 pub type Stage = queued | called | started | canceled | given_up
 
 pub type Worker {
   pub readonly timing: Timing,
-  pub readonly activity: Activity = :idle,
+  pub readonly slots: Slots,
+  pub readonly running: Size = 0,
+
+  // These are the outstanding callbacks, numbered in the order that they were made.
+  pub readonly awaited: Map<Placeholder, Int> = Map(),
+  calls: Int = 0,
+
   pub readonly stages: Map<Placeholder, Stage> = Map(),
   pub readonly queue: Queue = Queue(),  // A canceled placeholder stays here until it's reached.
-
-  // Each of these was given up, and its scheduler may not know.
-  pub readonly unreported: Map<SchedulerId, Placeholder> = Map(),
+  pub readonly unreported: Map<SchedulerId, Unreported> = Map(),
 }
-  claim if @activity is :waiting(placeholder) { @stages.get(placeholder) == :called }
-  claim every scheduler, placeholder in @unreported {
-    placeholder.scheduler == scheduler and @stages.get(placeholder) == :given_up
+  claim @running + @awaited.size <= @slots
+
+  claim every placeholder, _ in @awaited { @stages.get(placeholder) == :called }
+  claim every scheduler, given_up in @unreported {
+    not given_up.unanswered.is_empty() and every placeholder in given_up.unanswered {
+      placeholder.scheduler == scheduler and @stages.get(placeholder) == :given_up
+    }
   }
 
   // No placeholder is forgotten. Until it's final, it's either in the queue or being waited for.
@@ -45,24 +52,32 @@ pub type Worker {
     if stage is :queued { @queue.has(placeholder) }
   }
   claim every placeholder, stage in @stages {
-    if stage is :called { @activity == :waiting(placeholder) }
+    if stage is :called { @awaited.has(placeholder) }
   }
 
   // A scheduler that's passed over is still being sent a report, so its return will be noticed.
   claim every scheduler: SchedulerId { @queue.silent.has(scheduler) == @unreported.has(scheduler) }
 
-  // Only a reply to that report shows that a scheduler has been awake since the wait ran out. Until
-  // then the worker doesn't wait for it again, or one silence could cost it two waits.
-  claim if @activity is :waiting(placeholder) { not @unreported.has(placeholder.scheduler) }
+  // Only a reply to a report shows that a scheduler has been awake since the wait ran out. No slot
+  // waits for it while any report is unanswered, so one silence can't cost the worker two waits.
+  claim every placeholder, _ in @awaited { not @unreported.has(placeholder.scheduler) }
 
-pub fn Worker.new(timing: Timing) -> Worker { Worker { timing } }
+pub fn Worker.new(timing: Timing, slots: Slots) -> Worker { Worker { timing, slots } }
 
 pub spec fn Worker.is_silent(self, placeholder: Placeholder) -> Bool {
   @queue.silent.has(placeholder.scheduler)
 }
 
 fn Worker.is_reporting(self, placeholder: Placeholder) -> Bool {
-  @unreported.get(placeholder.scheduler) == placeholder
+  @unreported.get(placeholder.scheduler) is some(given_up) and given_up.unanswered.has(placeholder)
+}
+
+// Says whether an event ends this callback, by ending the wait for any to the same scheduler.
+pub spec fn Worker.gives_up(self, event: Event, placeholder: Placeholder) -> Bool {
+  event is :alarm(:give_up(expired))
+    and @awaited.has(expired)
+    and @awaited.has(placeholder)
+    and placeholder.scheduler == expired.scheduler
 }
 
 // Says whether these actions report giving up, and set an alarm to do so again.
@@ -72,72 +87,76 @@ pub spec fn reports(actions: [Action], placeholder: Placeholder) -> Bool {
   }
 }
 
+// Says whether these actions call back, and set an alarm to do so again.
+pub spec fn calls_back(actions: [Action], placeholder: Placeholder, timing: Timing) -> Bool {
+  actions.has(:send(placeholder, :callback))
+    and actions.has(:set_alarm(timing.retry, :call_again(placeholder)))
+}
+
 pub fn Worker.handle(edit self, event: Event) -> List<Action> {
-  // The fixed wait. Each wait sets its alarm as it begins, and is over when that rings. A
-  // placeholder is only waited for once, and never while its scheduler counts as silent.
-  claim if @activity is :waiting(placeholder) and @activity != old @activity {
-    result.has(:set_alarm(old @timing.wait, :give_up(placeholder)))
-      and (old @stages).get(placeholder) is none | some(:queued)
-      and not @is_silent(placeholder)
+  // The fixed wait. Each wait sets its alarm as it begins. When that rings, it's over, and so is
+  // every other wait for that scheduler. A placeholder is only waited for once, and never while its
+  // scheduler counts as silent.
+  claim every placeholder, _ in @awaited {
+    (old @awaited).has(placeholder)
+      or (result.has(:set_alarm(old @timing.wait, :give_up(placeholder)))
+        and (old @stages).get(placeholder) is none | some(:queued)
+        and not @is_silent(placeholder))
   }
 
-  claim if event is :alarm(:give_up(placeholder)) and old @activity == :waiting(placeholder) {
-    @activity != :waiting(placeholder)
-      and @is_silent(placeholder)
-      and result.has(:send(placeholder, :gave_up))
-  }
-
-  // A scheduler counts as silent from when a wait for it runs out until it notes that very report.
-  claim every scheduler: SchedulerId {
-    @queue.silent.has(scheduler) == match event {
-      :message(about, :noted) if (old @unreported).get(scheduler) == about => false
-      :alarm(:give_up(about))
-        if about.scheduler == scheduler and old @activity == :waiting(about) => true
-      else => (old @queue.silent).has(scheduler)
+  claim every placeholder: Placeholder {
+    if (old self).gives_up(event, placeholder) {
+      not @awaited.has(placeholder)
+        and @is_silent(placeholder)
+        and @is_reporting(placeholder)
+        and reports(result, placeholder)
     }
   }
 
-  claim @timing == old @timing
+  // A scheduler counts as silent from when a wait for it runs out until it notes all those reports.
+  claim every placeholder: Placeholder {
+    @is_reporting(placeholder)
+      == ((old self).gives_up(event, placeholder)
+        or ((old self).is_reporting(placeholder) and event != :message(placeholder, :noted)))
+  }
+
+  claim @timing == old @timing and @slots == old @slots
 
   // A callback is repeated for as long as the wait lasts, and a report until it's noted.
-  claim if @activity is :waiting(placeholder)
-      and (@activity != old @activity or event == :alarm(:call_again(placeholder))) {
-    result.has(:send(placeholder, :callback))
-      and result.has(:set_alarm(@timing.retry, :call_again(placeholder)))
-  }
-
-  claim every _, placeholder in old @unreported {
-    @is_reporting(placeholder) == (event != :message(placeholder, :noted))
-  }
-
-  claim if event is :alarm(:give_up(placeholder)) and old @activity == :waiting(placeholder) {
-    @is_reporting(placeholder) and reports(result, placeholder)
+  claim every placeholder, _ in @awaited {
+    if not (old @awaited).has(placeholder) or event == :alarm(:call_again(placeholder)) {
+      calls_back(result, placeholder, @timing)
+    }
   }
 
   claim if event is :alarm(:report_again(placeholder, _)) and @is_reporting(placeholder) {
     reports(result, placeholder)
   }
 
-  claim if event is :message(about, _) and @unreported.get(about.scheduler) is some(placeholder) {
-    result.has(:send(placeholder, :gave_up))
+  // A message that settles a report prompts none. Any other prompts only the oldest that's left.
+  claim if event is :message(about, message) {
+    every placeholder: Placeholder {
+      result.has(:send(placeholder, :gave_up))
+        == (not (message is :noted and (old self).is_reporting(about))
+          and @unreported.get(about.scheduler) is some(given_up)
+          and given_up.oldest() == placeholder)
+    }
   }
 
-  // A worker is never idle while a scheduler that isn't silent has a placeholder in its queue.
-  claim if @activity is :idle { not @queue.has_ready() }
+  // No slot is free while a scheduler that isn't silent has a placeholder in the queue.
+  claim if @running + @awaited.size < @slots { not @queue.has_ready() }
 
-  // It starts exactly the task that it's granted while it waits, and runs one at a time.
+  // It starts exactly the tasks that it's granted while it waits for them.
   claim every placeholder: Placeholder, task: Task {
     result.has(:start(placeholder, task))
-      == (event == :message(placeholder, :grant(task)) and old @activity == :waiting(placeholder))
+      == (event == :message(placeholder, :grant(task)) and (old @awaited).has(placeholder))
   }
 
   claim result.count(action => action is :start(_, _)) <= 1
   claim every action in result {
     match action {
-      :start(placeholder, task) => {
-        @activity == :running(task) and @stages.get(placeholder) == :started
-      }
-      :send(placeholder, :callback) => @activity == :waiting(placeholder)
+      :start(placeholder, _) => @stages.get(placeholder) == :started
+      :send(placeholder, :callback) => @awaited.has(placeholder)
       :send(placeholder, :gave_up) => @stages.get(placeholder) == :given_up
       :send(placeholder, :queued) => event == :message(placeholder, :reserve)
       :set_alarm(after, :give_up(_)) => after == @timing.wait
@@ -145,13 +164,11 @@ pub fn Worker.handle(edit self, event: Event) -> List<Action> {
     }
   }
 
-  claim if old @activity is :running(_) and event is not :task_finished {
-    @activity == old @activity
-  }
-
-  // Only a task's end frees a busy worker, so it's never busy without having started one.
-  claim if @activity is :running(task) and @activity != old @activity {
-    event is :message(placeholder, _) and result.has(:start(placeholder, task))
+  // A task holds a slot from its start until its end, and nothing else counts as running.
+  claim @running == match event {
+    :message(placeholder, :grant(_)) if (old @awaited).has(placeholder) => old @running + 1
+    :task_finished if old @running > 0 => old @running - 1
+    else => old @running
   }
 
   // A placeholder starts at most one task, and none if the worker says that it gave up.
@@ -173,7 +190,7 @@ pub fn Worker.handle(edit self, event: Event) -> List<Action> {
         (old @stages).get(placeholder) == :queued or event == :message(placeholder, :reserve)
       :started => event is :message(about, :grant(_)) and about == placeholder
       :canceled => event == :message(placeholder, :cancel)
-      :given_up => event == :alarm(:give_up(placeholder)) and old @activity == :waiting(placeholder)
+      :given_up => (old self).gives_up(event, placeholder)
     }
   }
 
@@ -186,20 +203,31 @@ pub fn Worker.handle(edit self, event: Event) -> List<Action> {
     @stages.get(placeholder) is some(:started | :canceled | :given_up)
   }
 
-  claim if event is :task_finished { @activity is not :running(_) }
-
   actions = match event {
+    :message(placeholder, :noted) if @is_reporting(placeholder) => {
+      @settle(placeholder)
+      []
+    }
     :message(placeholder, message) => {
       @receive(placeholder, message) + @remind(placeholder.scheduler)
     }
     :alarm(alarm) => @ring(alarm)
     :task_finished => {
-      if @activity is :running(_) { @activity = :idle }
+      if @running > 0 { @running -= 1 }
       []
     }
   }
 
-  if @activity is :idle { actions + @call_next() } else { actions }
+  actions + @fill_slots()
+}
+
+fn Worker.settle(edit self, placeholder: Placeholder) {
+  edit given_up = @unreported[placeholder.scheduler]
+  given_up.settle(placeholder)
+  if given_up.unanswered.is_empty() {
+    @unreported.swap_remove(placeholder.scheduler)
+    @queue.mark_heard(placeholder.scheduler)
+  }
 }
 
 fn Worker.receive(edit self, placeholder: Placeholder, message: ToWorker) -> List<Action> {
@@ -213,49 +241,38 @@ fn Worker.receive(edit self, placeholder: Placeholder, message: ToWorker) -> Lis
       [:send(placeholder, :queued)]
     }
     :grant(task) => {
-      if @activity != :waiting(placeholder) { return [] }
-      @activity = :running(task)
+      if @awaited.swap_remove(placeholder) is none { return [] }
+      @running += 1
       @stages[placeholder] = :started
       [:start(placeholder, task)]
     }
     :cancel => {
-      if @activity == :waiting(placeholder) { @activity = :idle }
+      @awaited.swap_remove(placeholder)
       if @stages.get(placeholder) is not some(:started | :given_up) {
         @stages[placeholder] = :canceled
       }
 
       []
     }
-    :noted => {
-      if @is_reporting(placeholder) {
-        @unreported.swap_remove(placeholder.scheduler)
-        @queue.mark_heard(placeholder.scheduler)
-      }
-
-      []
-    }
+    :noted => []  // Its report was already settled.
   }
 }
 
 // A message from a silent scheduler may mean that it's back, or may be from before its silence. So
 // the worker asks, without waiting for its next report to be due.
 fn Worker.remind(self, scheduler: SchedulerId) -> List<Action> {
-  placeholder = @unreported.get(scheduler) else return []
-  [:send(placeholder, :gave_up)]
+  given_up = @unreported.get(scheduler) else return []
+  oldest = given_up.oldest() else panic("a silence ends once every report is answered")
+  [:send(oldest, :gave_up)]
 }
 
 fn Worker.ring(edit self, alarm: Alarm) -> List<Action> {
   match alarm {
     :call_again(placeholder) => {
-      if @activity == :waiting(placeholder) { call_back(placeholder, @timing) } else { [] }
+      if @awaited.has(placeholder) { call_back(placeholder, @timing) } else { [] }
     }
     :give_up(placeholder) => {
-      if @activity != :waiting(placeholder) { return [] }
-      @queue.mark_silent(placeholder.scheduler)
-      @activity = :idle
-      @stages[placeholder] = :given_up
-      @unreported[placeholder.scheduler] = placeholder
-      report(placeholder, @timing.retry)
+      if @awaited.has(placeholder) { @give_up_on(placeholder.scheduler) } else { [] }
     }
     :report_again(placeholder, interval) => {
       if not @is_reporting(placeholder) { return [] }
@@ -264,18 +281,38 @@ fn Worker.ring(edit self, alarm: Alarm) -> List<Action> {
   }
 }
 
-// Calls back about the next placeholder, if there is one.
-fn Worker.call_next(edit self) -> List<Action> {
-  proved require @activity is :idle
+// Gives up every outstanding callback to a scheduler, and reports each, oldest first.
+fn Worker.give_up_on(edit self, scheduler: SchedulerId) -> List<Action> {
+  proved require any placeholder, _ in @awaited { placeholder.scheduler == scheduler }
 
-  while @queue.pop() is some(placeholder) {
-    if @stages.get(placeholder) != :queued { continue }
-    @stages[placeholder] = :called
-    @activity = :waiting(placeholder)
-    return call_back(placeholder, @timing) + [:set_alarm(@timing.wait, :give_up(placeholder))]
+  oldest_first = @awaited.keys()
+    .filter(placeholder => placeholder.scheduler == scheduler)
+    .sorted_by(placeholder => @awaited[placeholder])
+  var actions = List<Action>()
+  for placeholder in oldest_first {
+    @awaited.swap_remove(placeholder)
+    @stages[placeholder] = :given_up
+    actions += report(placeholder, @timing.retry)
   }
 
-  []
+  @queue.mark_silent(scheduler)
+  @unreported[scheduler] = Unreported(oldest_first)
+  actions
+}
+
+// Calls back about the next placeholder, for as long as there's one and a slot is free.
+fn Worker.fill_slots(edit self) -> List<Action> {
+  var actions = List<Action>()
+  while @running + @awaited.size < @slots and @queue.pop() is some(placeholder) {
+    if @stages.get(placeholder) != :queued { continue }
+    @stages[placeholder] = :called
+    @awaited[placeholder] = @calls
+    @calls += 1
+    actions += call_back(placeholder, @timing)
+    actions.push(:set_alarm(@timing.wait, :give_up(placeholder)))
+  }
+
+  actions
 }
 
 fn call_back(placeholder: Placeholder, timing: Timing) -> List<Action> {
