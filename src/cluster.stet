@@ -1,4 +1,4 @@
-// The workers and their labels, which decide where a task may run.
+// The workers, with their slots and the labels that decide where a task may run.
 import random
 
 pub const max_slots = 1024
@@ -8,13 +8,15 @@ pub type SchedulerId = Int
 pub type Labels = List<Text>
 pub type Slots = Int where 1 <= it <= max_slots  // A worker can run this many tasks at once.
 
+pub data Machine { slots: Slots, labels: Labels }
+
 pub type Cluster {
-  pub readonly workers: List<Labels> = [],  // A worker's id is its position here.
+  pub readonly workers: List<Machine> = [],  // A worker's id is its position here.
   by_label: Map<Text, Set<WorkerId>> = Map(),
 }
   claim every label: Text, worker: WorkerId {
     is_listed(@by_label, label, worker)
-      == (0 <= worker < @workers.size and @workers[worker].has(label))
+      == (0 <= worker < @workers.size and @workers[worker].labels.has(label))
   }
 
 fn is_listed(by_label: Map<Text, Set<WorkerId>>, label: Text, worker: WorkerId) -> Bool {
@@ -29,16 +31,16 @@ fn ids_in(start: Size, end: Size) -> List<WorkerId> {
 
 pub fn Cluster.new() -> Cluster { Cluster {} }
 
-pub fn Cluster.add_workers(edit self, count: Size, labels: Labels) {
-  claim @workers == old @workers + List.filled(count, labels)
+pub fn Cluster.add_workers(edit self, count: Size, machine: Machine) {
+  claim @workers == old @workers + List.filled(count, machine)
 
   first = @workers.size
-  @workers.grow_by(count, labels)
-  for done, label in labels {
+  @workers.grow_by(count, machine)
+  for done, label in machine.labels {
     invariant every other: Text, worker: WorkerId {
       is_listed(@by_label, other, worker)
         == (is_listed(old @by_label, other, worker)
-          or (first <= worker < first + count and labels[..done].has(other)))
+          or (first <= worker < first + count and machine.labels[..done].has(other)))
     }
 
     @by_label.get_or_insert(label, Set()).extend(ids_in(first, first + count))
@@ -54,7 +56,8 @@ pub type Eligible { pub readonly ids: List<WorkerId> }
 pub fn Cluster.eligible(self, needs: [Text]) -> Eligible? {
   claim every worker: WorkerId {
     (result is some(found) and found.ids.has(worker))
-      == (0 <= worker < @workers.size and every label in needs { @workers[worker].has(label) })
+      == (0 <= worker < @workers.size
+        and every label in needs { @workers[worker].labels.has(label) })
   }
 
   // No worker is counted twice, which would make a task seem less restricted than it is.

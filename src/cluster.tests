@@ -3,7 +3,7 @@ import random
 fn mixed() -> Cluster {
   kinds: List<Labels> = [[], ["gpu"], ["ssd"], ["ssd", "gpu"]]
   var cluster = Cluster()
-  for labels in kinds { cluster.add_workers(1, labels) }
+  for labels in kinds { cluster.add_workers(1, Machine { slots: 1, labels }) }
   cluster
 }
 

@@ -36,6 +36,10 @@ pub type Simulation {
   // Every worker's fixed wait is the one that the user asked for.
   claim every node in @workers { node.timing.wait == @conditions.wait }
 
+  // Every worker has the slots that the workload gives it.
+  claim @workers.size == @workload.cluster.workers.size
+  claim every id, node in @workers { node.slots == @workload.cluster.workers[id].slots }
+
   // Every scheduler goes by its own number, and leaves as many placeholders as were asked for.
   claim every id, node in @schedulers { node.id == id and node.probes == @conditions.probes }
 
@@ -47,7 +51,7 @@ pub fn Simulation.new(take workload: Frozen<Workload>, conditions: Conditions) -
 
   var network = conditions.network<Event>()
   for id, job in workload.jobs { network.schedule(job.arrival, :arrival(id)) }
-  workers = List.filled(workload.cluster.workers.size, Worker(conditions.timing(), slots: 1))
+  workers = workload.cluster.workers.map(machine => Worker(conditions.timing(), machine.slots))
   Simulation { score: Score(workload), workload, conditions, workers, network }
 }
 

@@ -35,6 +35,14 @@ test "a silent scheduler delays another's job by one wait, however many placehol
   expect completions("{text} to 1s") is [some(_), some(b)] and b == 112ms
 }
 
+test "a silent scheduler that holds every slot costs one wait, however many there are" {
+  slots = each(2, 7, 1024)
+  text =
+    "workers 1x{slots}\njob a at 0s 1500x10ms\njob b at 1ms {slots}x100ms\nsilence 0 from 1500us"
+  expect completions(text) == [none, 112ms]
+  expect completions("{text} to 200ms") is [some(_), some(b)] and b == 112ms
+}
+
 // The worker gives up on a at about 11ms. Job b's placeholders were sent just before the silence,
 // and one arrives after that.
 test "a message from before a silence doesn't cost the worker a second wait" {
@@ -106,25 +114,25 @@ test "a scheduler's sample doesn't depend on what the others are doing" {
 }
 
 // This checks what an onlooker sees against the sample itself, and not against the nodes' records.
-test "on a faulty network, every task runs once, on a free worker that suits it" (sample: Sample) {
+test "on a faulty network, every task runs once, in a free slot that suits it" (sample: Sample) {
   kinds = sample.workers()
   needs = sample.jobs().map(job => job.needs())
   var simulation = simulation_of(sample.text(), sample.conditions())
   var runs = needs.map(tasks => List.filled(tasks.size, 0))
-  var is_busy = List.filled(kinds.size, false)
+  var free_slots = List.filled_by(kinds.size, id => sample.slots_of(id))
   var granted = Map<Placeholder, Task>()
   simulation.run((_, happening) => match happening {
     :sent_to_worker(placeholder, :grant(task), _) => {
       expect granted.get_or_insert(placeholder, task) == task
       expect kinds[placeholder.worker].meets(needs[task.job][task.number])
     }
-    :sent_to_scheduler(placeholder, :callback, _) => { expect not is_busy[placeholder.worker] }
+    :sent_to_scheduler(placeholder, :callback, _) => { expect free_slots[placeholder.worker] > 0 }
     :started(id, task) => {
-      expect not is_busy[id] and kinds[id].meets(needs[task.job][task.number])
-      is_busy[id] = true
+      expect free_slots[id] > 0 and kinds[id].meets(needs[task.job][task.number])
+      free_slots[id] -= 1
       runs[task.job][task.number] += 1
     }
-    :finished(id, _) => is_busy[id] = false
+    :finished(id, _) => free_slots[id] += 1
     else => {}
   })
 
@@ -138,6 +146,26 @@ test "on a faulty network, every task runs once, on a free worker that suits it"
 
   for _, node in simulation.schedulers {
     expect node.jobs.all((id, job) => job.open.is_empty() or not sample.must_finish(id))
+  }
+}
+
+test "a worker's slots are never overfilled, or free while it could serve a placeholder" (
+  sample: SmallSample,
+) {
+  var simulation = simulation_of(sample.text(), sample.conditions())
+  var running = List.filled(sample.workers().size, 0)
+  while simulation.step() is some(happenings) {
+    for happening in happenings {
+      if happening is :started(id, _) { running[id] += 1 }
+      if happening is :finished(id, _) { running[id] -= 1 }
+    }
+
+    for id, node in simulation.workers {
+      free_slots = sample.slots_of(id) - running[id] - node.awaited.size
+      expect free_slots >= 0
+      expect free_slots == 0
+        or node.queue.lanes.all((scheduler, _) => node.unreported.has(scheduler))
+    }
   }
 }
 
@@ -182,33 +210,35 @@ test "no worker waits for an answer for longer than the fixed wait" (sample: Sam
 test "a worker gives up on a scheduler at most once in each of its silences" (sample: SmallSample) {
   var simulation = simulation_of(sample.text(), sample.conditions())
   var given_up = Set<Placeholder>()
-  var costly = Set<(WorkerId, Int)>()  // These are the pauses that have cost each worker a wait.
+  var ran_out_at = Map<(WorkerId, Int), Duration>()  // This is kept for each worker and pause.
   simulation.run((now, happening) => {
     :sent_to_scheduler(placeholder, :gave_up, _) = happening else return
     if not given_up.add(placeholder) { return }
     for at, pause in sample.pauses {
       if pause.scheduler % sample.schedulers == placeholder.scheduler and pause.covers(now) {
-        expect costly.add((placeholder.worker, at))
+        expect ran_out_at.get_or_insert((placeholder.worker, at), now) == now
       }
     }
   })
 }
 
-// Answers that were already on their way may be waited for too, so that time is allowed for.
+// A moment counts if any slot is waiting. Answers that were already on their way may be waited for
+// too, so that time is allowed for.
 test "a whole silence costs a worker at most one wait" (sample: SmallSample) {
   conditions = sample.conditions()
   var simulation = simulation_of(sample.text(), conditions)
   var blocked = Map<(WorkerId, Int), Duration>()  // This is kept for each worker and pause.
   loop {
     start = simulation.network.now
-    awaited = simulation.workers.flat_map(node => node.awaited.keys())
+    awaited = Set.of(simulation.workers.flat_map(node => {
+      node.awaited.map((placeholder, _) => (placeholder.worker, placeholder.scheduler))
+    }))
+
     if simulation.step() is none { break }
-    for placeholder in awaited {
+    for (id, scheduler_id) in awaited {
       for at, pause in sample.pauses {
-        if pause.scheduler % sample.schedulers == placeholder.scheduler {
-          blocked.get_or_insert((placeholder.worker, at), 0s) += pause.overlap(
-            start, simulation.network.now,
-          )
+        if pause.scheduler % sample.schedulers == scheduler_id {
+          blocked.get_or_insert((id, at), 0s) += pause.overlap(start, simulation.network.now)
         }
       }
     }
@@ -251,14 +281,14 @@ test "the times and the traffic that are reported are those that were seen" (sam
   jobs = sample.jobs()
   durations = jobs.map(job => job.durations())
   var simulation = simulation_of(sample.text(), sample.conditions())
-  var started_at = Map<WorkerId, (Task, Duration)>()
+  var started_at = Map<Task, (WorkerId, Duration)>()
   var ends = List.filled(jobs.size, List<Duration>())
   var copies_sent = List<Int>()
   simulation.run((now, happening) => match happening {
     :sent_to_worker(_, _, copies) | :sent_to_scheduler(_, _, copies) => copies_sent.push(copies)
-    :started(id, task) => started_at[id] = (task, now)
+    :started(id, task) => started_at[task] = (id, now)
     :finished(id, task) => {
-      expect started_at.swap_remove(id) == (task, now - durations[task.job][task.number])
+      expect started_at.swap_remove(task) == (id, now - durations[task.job][task.number])
       ends[task.job].push(now - jobs[task.job].arrival_ms * 1ms)
     }
     :arrived(_) | :missed(_, _) => {}

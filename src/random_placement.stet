@@ -1,7 +1,7 @@
 // The baseline. As a job arrives, each task is sent to a random eligible worker, and waits in that
 // worker's queue. It has the same network as late binding, so a task is sent until it's confirmed.
 import random { Rng }
-import ./cluster { SchedulerId, WorkerId }
+import ./cluster { SchedulerId, Slots, WorkerId }
 import ./experiment { Conditions, Score }
 import ./network { Network }
 import ./silence { Silence }
@@ -16,8 +16,48 @@ type Event =
 
 type Scheduler { rng: Rng, unconfirmed: Set<Task> = Set() }
 
-// Its queue is first come, first served, so all that matters is when that will be empty.
-type Worker { received: Set<Task> = Set(), free_at: Duration = 0s }
+// Its queue is first come, first served, so all that matters is when each slot will be free.
+type Worker {
+  slots: Slots,
+  received: Set<Task> = Set(),
+  free_at: Heap<Duration> = Heap(),  // A slot that has never been used isn't here.
+}
+  claim @free_at.size <= @slots
+  claim is_heap(@free_at.items(), is_earlier)
+
+fn is_earlier(a: Duration, b: Duration) -> Bool { a < b }
+
+// Gives a task that arrives now the first slot to be free, and returns when it will start.
+fn Worker.book(edit self, now: Duration, duration: Duration) -> Duration {
+  claim @slots == old @slots
+
+  // A slot is free when it starts, and none is free while it waits.
+  claim result >= now and (old self).booked_at(result) < @slots
+  claim every time: Duration {
+    if now <= time < result { (old self).booked_at(time) == @slots }
+  }
+
+  // It then holds one slot until it ends.
+  claim every time: Duration {
+    if time >= result {
+      @booked_at(time) == (old self).booked_at(time) + if time < result + duration { 1 } else { 0 }
+    }
+  }
+
+  start = if @free_at.size == @slots and @free_at.pop(is_earlier) is some(earliest) {
+    max(earliest, now)
+  } else {
+    now
+  }
+
+  @free_at.push(start + duration, is_earlier)
+  start
+}
+
+// Counts the slots whose tasks won't all have ended by this time.
+spec fn Worker.booked_at(self, time: Duration) -> Int {
+  @free_at.items().count(free => free > time)
+}
 
 pub type Simulation {
   workload: Frozen<Workload>,
@@ -35,7 +75,7 @@ pub fn Simulation.new(take workload: Frozen<Workload>, conditions: Conditions) -
 
   var network = conditions.network<Event>()
   for id, job in workload.jobs { network.schedule(job.arrival, :arrival(id)) }
-  workers = List.filled(workload.cluster.workers.size, Worker {})
+  workers = workload.cluster.workers.map(machine => Worker { slots: machine.slots })
   Simulation { score: Score(workload), workload, conditions, workers, network }
 }
 
@@ -95,6 +135,6 @@ fn Simulation.deliver(edit self, id: WorkerId, task: Task) {
   @network.send(:confirmation(task))
   edit worker = @workers[id]
   if not worker.received.add(task) { return }
-  worker.free_at = max(worker.free_at, @network.now) + task.duration
-  @network.schedule(worker.free_at - @network.now, :task_finished(task))
+  end = worker.book(@network.now, task.duration) + task.duration
+  @network.schedule(end - @network.now, :task_finished(task))
 }

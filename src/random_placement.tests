@@ -13,6 +13,11 @@ test "a task starts after one message, and the next one at once" {
     == [201ms, 1196ms]
 }
 
+test "a worker starts tasks in order, each as soon as any slot is free" {
+  text = "workers 1x2\njob a at 0s 100ms\njob b at 0s 10ms\njob c at 0s 30ms\njob d at 0s 5ms"
+  expect run("{text}\njob e at 60ms 1ms").score.completions() == [101ms, 11ms, 41ms, 46ms, 2ms]
+}
+
 test "each task's worker is drawn on its own, with equal chances" {
   counts = run("workers 4\njob a at 0s 4000x1ms").workers.map(worker => worker.received.size)
   expect counts.all(count => 900 < count < 1100) and counts.any(count => count != 1000)
@@ -71,15 +76,17 @@ test "its times match workers that run their tasks in the order that they were s
   simulation = run(sample.text(), Conditions { ..exact, seed: Int(sample.seed) })
   jobs = sample.jobs()
   var expected = List<Duration?>.filled(jobs.size, none)
-  for worker in simulation.workers {
-    var last_delivery = 0s, free_at = 0s
+  for id, worker in simulation.workers {
+    var last_delivery = 0s, start = 0s, ends = List<Duration>()
     for task in worker.received {
       sent = sample.start_of(task.job) else panic("its scheduler never took the job")
       expect sent + 1ms >= last_delivery
       last_delivery = sent + 1ms
-      free_at = max(free_at, last_delivery) + jobs[task.job].durations()[task.number]
-      expected[task.job] =
-        max(expected[task.job] else 0s, free_at - jobs[task.job].arrival_ms * 1ms)
+      start = max(start, last_delivery)
+      while ends.count(other => other > start) >= sample.slots_of(id) { start += 1ms }
+      end = start + jobs[task.job].durations()[task.number]
+      ends.push(end)
+      expected[task.job] = max(expected[task.job] else 0s, end - jobs[task.job].arrival_ms * 1ms)
     }
   }
 

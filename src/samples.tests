@@ -27,6 +27,7 @@ pub table Wait | time: Duration {
   long         | 45ms
 }
 
+pub data SampleWorker { kind: Kind, slots: Few }
 pub data Batch { count: Few, ms: Millis, needs: Kind }
 pub data SampleJob { arrival_ms: Millis, via: u8?, first: Batch, rest: List<Batch> }
 
@@ -35,7 +36,8 @@ pub data Pause { scheduler: u8, start_ms: Millis, extra_ms: Millis, is_for_good:
 // A generated workload, on a generated network.
 pub data Sample {
   schedulers: Few,
-  extra_workers: List<Kind>,
+  first_slots: Few,
+  extra_workers: List<SampleWorker>,
   first_job: SampleJob,
   other_jobs: List<SampleJob>,
   pauses: List<Pause>,
@@ -54,7 +56,13 @@ pub type SmallSample = Sample
     and it.jobs().all(job => job.rest.size <= 12)
 
 // Worker 0 has both labels, so that every task can run somewhere.
-pub fn Sample.workers(self) -> List<Kind> { [Kind.both] + @extra_workers }
+pub fn Sample.workers(self) -> List<Kind> {
+  [Kind.both] + @extra_workers.map(worker => worker.kind)
+}
+
+pub fn Sample.slots_of(self, worker: Int) -> Int {
+  if worker == 0 { @first_slots } else { @extra_workers[worker - 1].slots }
+}
 
 pub fn Sample.jobs(self) -> List<SampleJob> { [@first_job] + @other_jobs }
 
@@ -142,7 +150,10 @@ pub fn Sample.check_until<E>(self, completions: fn(Conditions) -> List<Duration?
 
 pub fn Sample.text(self) -> Text {
   var text = "schedulers {@schedulers}\n"
-  for kind in @workers() { text += "workers 1 {kind.labels.join(" ")}\n" }
+  for id, kind in @workers() {
+    text += "workers 1x{@slots_of(id)} {kind.labels.join(" ")}\n"
+  }
+
   for id, job in @jobs() {
     text += "job j{id} at {job.arrival_ms}ms"
     if job.via is some(named) { text += " via {named % @schedulers}" }

@@ -1,6 +1,6 @@
 // What the user supplies: a cluster and the jobs to run on it. README.md describes the format.
 import time
-import ./cluster { Cluster, Eligible, Labels, SchedulerId }
+import ./cluster { Cluster, Eligible, Labels, Machine, SchedulerId, Slots, max_slots }
 import ./silence { Silence, Silences }
 
 const default_schedulers = 2
@@ -63,9 +63,10 @@ fn Parser.read_line(edit self, words: [Str]) {
       @check_cluster_may_change()
       @workload.schedulers = parse_count(count)
     }
-    ["workers", count, ..] => {
+    ["workers", amount, ..] => {
       @check_cluster_may_change()
-      @workload.cluster.add_workers(parse_count(count), parse_labels(words[2..]))
+      (count, slots) = parse_workers(amount)
+      @workload.cluster.add_workers(count, Machine { slots, labels: parse_labels(words[2..]) })
     }
     ["job", name, "at", arrival, "via", scheduler, ..] => {
       @add_job(name, parse_time(arrival), @parse_scheduler(scheduler), words[6..])
@@ -78,7 +79,7 @@ fn Parser.read_line(edit self, words: [Str]) {
       @add_silence(scheduler, parse_time(start), parse_time(end))
     }
     ["schedulers", ..] => fail Invalid { message: "expected: schedulers COUNT" }
-    ["workers", ..] => fail Invalid { message: "expected: workers COUNT [LABEL...]" }
+    ["workers", ..] => fail Invalid { message: "expected: workers COUNT[xSLOTS] [LABEL...]" }
     ["job", ..] => fail Invalid { message: "expected: job NAME at TIME [via SCHEDULER] TASKS..." }
     ["silence", ..] => fail Invalid { message: "expected: silence SCHEDULER from TIME [to TIME]" }
     else => fail Invalid { message: "a line begins with schedulers, workers, job or silence" }
@@ -146,6 +147,14 @@ fn Parser.parse_scheduler(self, word: Str) -> SchedulerId {
   fail Invalid { message: "{word} isn't a scheduler from 0 to {@workload.schedulers - 1}" }
 }
 
+// Reads a number of workers and the slots that each has, written as in 100x8.
+fn parse_workers(word: Str) -> (Count, Slots) {
+  match word.cut('x') {
+    (count, some(slots)) => (parse_count(count), parse_slots(slots))
+    (count, none) => (parse_count(count), 1)
+  }
+}
+
 // Some tasks that are all alike, written as in 4x100ms:gpu,ssd.
 type Batch { count: Count, duration: Duration, needs: Labels }
 
@@ -177,6 +186,11 @@ fn parse_labels(words: [Str]) -> Labels {
 fn parse_count(word: Str) -> Count {
   if word.parse_digits(10) is some(number) and Count.of(number) is some(count) { return count }
   fail Invalid { message: "'{word}' isn't a count from 1 to {u32.max_value()}" }
+}
+
+fn parse_slots(word: Str) -> Slots {
+  if word.parse_digits(10) is some(number) and Slots.of(number) is some(slots) { return slots }
+  fail Invalid { message: "'{word}' isn't a number of slots from 1 to {max_slots}" }
 }
 
 fn parse_time(word: Str) -> Duration {

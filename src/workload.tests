@@ -88,7 +88,7 @@ test "a mistake is reported with its line" {
   expect complaint("") == "there are no jobs"
   expect complaint("job a at 0s 1s") == "line 1: there are no workers before this job"
   expect complaint("workers 0") == "line 1: '0' isn't a count from 1 to 4294967295"
-  expect complaint("workers") == "line 1: expected: workers COUNT [LABEL...]"
+  expect complaint("workers") == "line 1: expected: workers COUNT[xSLOTS] [LABEL...]"
   expect complaint("workers 1 gpu,ssd") == "line 1: a label can't be empty or have a comma"
   expect complaint("schedulers 1 2") == "line 1: expected: schedulers COUNT"
   expect complaint("task a") == "line 1: a line begins with schedulers, workers, job or silence"
@@ -114,6 +114,21 @@ test "a mistake is reported with its line" {
   expect complaint_about("silence 2 from 0s") == "line 3: 2 isn't a scheduler from 0 to 1"
   expect complaint_about("silence 1 from 1s to 1s")
     == "line 3: a silence has to end after it begins"
+}
+
+test "a worker has from 1 to 1024 slots, and one if its line doesn't say" {
+  work = parse("workers 2x8 gpu\nworkers 1\nworkers 1x1\nworkers 1x1024\njob a at 0s 1s:gpu")
+  expect work.cluster.workers.map(worker => worker.slots) == [8, 8, 1, 1, 1024]
+  expect work.jobs[0].groups[0].workers.ids == [0, 1]
+  for slots in ["0", "", "3x4", "1025", "-1", "+2", "1.5", "99999999999999999999"] {
+    expect complaint_about("workers 2x{slots}")
+      == "line 3: '{slots}' isn't a number of slots from 1 to 1024"
+  }
+
+  for count in ["", "0"] {
+    expect complaint_about("workers {count}x8")
+      == "line 3: '{count}' isn't a count from 1 to 4294967295"
+  }
 }
 
 test "a task that no single worker can run is refused" {
