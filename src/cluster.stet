@@ -48,9 +48,14 @@ pub fn Cluster.add_workers(edit self, count: Size, machine: Machine) {
 }
 
 // The workers that may run some task. The fewer they are, the more restricted the task is.
-pub type Eligible { pub readonly ids: List<WorkerId> }
+pub type Eligible {
+  pub readonly ids: List<WorkerId>,
+  pub readonly slots: Int,  // They have this many in all, which are numbered from 0 in their order.
+  first_slots: List<Int>,   // This is the number of each worker's first slot.
+}
   claim @ids.size > 0
   claim @ids.is_sorted()
+  claim @first_slots.size == @ids.size <= @slots
 
 // Returns the workers that have every one of these labels, or none if no worker does.
 pub fn Cluster.eligible(self, needs: [Text]) -> Eligible? {
@@ -72,7 +77,15 @@ pub fn Cluster.eligible(self, needs: [Text]) -> Eligible? {
   }
 
   ids = candidates.filter(worker => needs.all(label => is_listed(@by_label, label, worker)))
-  if ids.is_empty() { none } else { Eligible { ids } }
+  if ids.is_empty() { return none }
+
+  var slots = 0, first_slots = List<Int>()
+  for worker in ids {
+    first_slots.push(slots)
+    slots += @workers[worker].slots
+  }
+
+  Eligible { ids, slots, first_slots }
 }
 
 pub fn Eligible.has(self, worker: WorkerId) -> Bool {
@@ -81,12 +94,42 @@ pub fn Eligible.has(self, worker: WorkerId) -> Bool {
   @ids.get(@ids.partition_point(id => id < worker)) == worker
 }
 
-// Picks `count` workers at random, and only repeats one once all of them have been picked.
+pub fn Eligible.owner_of(self, slot: Int) -> WorkerId {
+  require 0 <= slot < @slots
+  claim @ids.has(result)
+
+  if @slots == @ids.size { return @ids[slot] }  // With one slot each, there's no need to search.
+  @ids[@first_slots.partition_point(first => first <= slot) - 1]
+}
+
+// Picks `count` slots at random, and only repeats one once all of them have been picked. Returns
+// their workers.
 pub fn Eligible.sample(self, count: Size, edit rng: random.Rng) -> List<WorkerId> {
   claim result.size == count
   claim every worker in result { @ids.has(worker) }
 
   var picked = List<WorkerId>()
-  while picked.size < count { picked.append(rng.sample(@ids, count - picked.size)) }
+  while picked.size < count {
+    for slot in draw_different(min(count - picked.size, @slots), @slots, edit rng) {
+      picked.push(@owner_of(slot))
+    }
+  }
+
   picked
+}
+
+// Draws different numbers below a limit. Rng.sample would need a list of every slot for each set of
+// labels, so this starts a Fisher-Yates shuffle, and only stores the numbers that it has moved.
+fn draw_different(count: Size, limit: Int, edit rng: random.Rng) -> List<Int> {
+  require count <= limit
+  claim result.size == count
+
+  var drawn = List<Int>(), moved = Map<Int, Int>()
+  for at in 0..count {
+    chosen = at + rng.below(limit - at)
+    drawn.push(moved.get(chosen) else chosen)
+    moved[chosen] = moved.get(at) else at
+  }
+
+  drawn
 }

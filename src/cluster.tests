@@ -33,3 +33,35 @@ test "every eligible worker is as likely to be sampled as any other" {
 
   expect counts.all(count => 900 < count < 1100)
 }
+
+// Workers 1, 2 and 4 are eligible, with 3, 1 and 4 slots.
+fn uneven() -> Eligible {
+  var cluster = Cluster()
+  for (slots, label) in [(9, "ssd"), (3, "gpu"), (1, "gpu"), (2, "ssd"), (4, "gpu")] {
+    cluster.add_workers(1, Machine { slots, labels: [label] })
+  }
+
+  cluster.eligible(["gpu"]) else panic("three workers have that label")
+}
+
+test "each round of a sample has every eligible slot once" (seed: u8, count: u8) {
+  var rng = random.new(seed)
+  for round in uneven().sample(Int(count), edit rng).chunks(8) {
+    for worker, slots in [0, 3, 1, 0, 4] { expect round.count(picked => picked == worker) <= slots }
+  }
+}
+
+test "a single draw is even over the eligible slots" {
+  eligible = uneven()
+  var rng = random.new(1), counts = [0; 5]
+  for _ in 0..8000 { counts[eligible.sample(1, edit rng)[0]] += 1 }
+  for worker, slots in [0, 3, 1, 0, 4] { expect (counts[worker] - slots * 1000).abs() < 150 }
+}
+
+// A seed's run on one-slot workers has to stay what it was when they were drawn by Rng.sample.
+test "numbers are drawn just as from a list of them" (seed: u8, a: u8, b: u8) {
+  (count, limit) = (Int(min(a, b)), Int(max(a, b)))
+  var rng = random.new(seed), other = random.new(seed)
+  expect draw_different(count, limit, edit rng) == other.sample(ids_in(0, limit), count)
+  expect rng.next() == other.next()
+}

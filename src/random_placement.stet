@@ -1,5 +1,6 @@
-// The baseline. As a job arrives, each task is sent to a random eligible worker, and waits in that
-// worker's queue. It has the same network as late binding, so a task is sent until it's confirmed.
+// The baseline. As a job arrives, each task is sent to the worker of a random eligible slot, and
+// waits in that worker's queue. It has the same network as late binding, so a task is sent until
+// it's confirmed.
 import random { Rng }
 import ./cluster { SchedulerId, Slots, WorkerId }
 import ./experiment { Conditions, Score }
@@ -119,7 +120,7 @@ fn Simulation.place(edit self, job: JobId) {
   for group in copy @workload.jobs[job].groups {
     for task in group.tasks {
       edit scheduler = @scheduler_of(job)
-      worker = group.workers.ids[scheduler.rng.below(group.workers.ids.size)]
+      worker = group.workers.owner_of(scheduler.rng.below(group.workers.slots))
       scheduler.unconfirmed.add(task)
       @send(worker, task)
     }

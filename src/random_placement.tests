@@ -23,6 +23,12 @@ test "each task's worker is drawn on its own, with equal chances" {
   expect counts.all(count => 900 < count < 1100) and counts.any(count => count != 1000)
 }
 
+test "an eligible worker's share of the tasks follows its slots" {
+  text = "workers 1x3 gpu\nworkers 1x9\nworkers 1 gpu\njob a at 0s 4000x1ms:gpu"
+  counts = run(text).workers.map(worker => worker.received.size)
+  expect 2900 < counts[0] < 3100 and counts[1] == 0 and 900 < counts[2] < 1100
+}
+
 test "a large cluster is used from end to end" {
   counts = run("workers 2000\njob a at 0s 4000x1ms").workers.map(worker => worker.received.size)
   for quarter in counts.chunks(500) { expect 900 < quarter.sum() < 1100 }
