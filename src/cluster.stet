@@ -47,7 +47,7 @@ pub fn Cluster.add_workers(edit self, count: Size, machine: Machine) {
   }
 }
 
-// The workers that may run some task. The fewer they are, the more restricted the task is.
+// The workers that may run some task. The fewer slots they have, the more restricted the task is.
 pub type Eligible {
   pub readonly ids: List<WorkerId>,
   pub readonly slots: Int,  // They have this many in all, which are numbered from 0 in their order.
@@ -68,6 +68,10 @@ pub fn Cluster.eligible(self, needs: [Text]) -> Eligible? {
   // No worker is counted twice, which would make a task seem less restricted than it is.
   claim if result is some(found) {
     every at in 1..found.ids.size { found.ids[at - 1] < found.ids[at] }
+  }
+
+  claim if result is some(found) {
+    found.slots == found.ids.sum(worker => @workers[worker].slots)
   }
 
   // Only the workers that have the rarest of the labels are looked at.

@@ -120,17 +120,17 @@ pub spec fn is_best_answer(pools: [Pool], worker: WorkerId, answer: Answer) -> B
   }
 }
 
-// No pool with a task for this worker can run on fewer workers, or on as few and comes earlier.
+// No pool with a task for this worker can run on fewer slots, or on as few and comes earlier.
 pub spec fn is_most_restricted(pools: [Pool], worker: WorkerId, chosen: Int) -> Bool {
   0 <= chosen < pools.size and every at, pool in pools {
     if has_task_for(pool, worker) {
-      pools[chosen].group.workers.ids.size < pool.group.workers.ids.size
-        or (pools[chosen].group.workers.ids.size == pool.group.workers.ids.size and chosen <= at)
+      pools[chosen].group.workers.slots < pool.group.workers.slots
+        or (pools[chosen].group.workers.slots == pool.group.workers.slots and chosen <= at)
     }
   }
 }
 
-// Of the pools with a task for this worker, finds the one that the fewest workers can run. The
+// Of the pools with a task for this worker, finds the one that the fewest slots can run. The
 // earlier pool wins a tie.
 fn most_restricted(pools: [Pool], worker: WorkerId) -> Size? {
   claim (result is none) == every pool in pools { not has_task_for(pool, worker) }
@@ -140,8 +140,7 @@ fn most_restricted(pools: [Pool], worker: WorkerId) -> Size? {
 
   var best: Size? = none
   for at, pool in pools {
-    if best is some(so_far)
-        and pools[so_far].group.workers.ids.size <= pool.group.workers.ids.size {
+    if best is some(so_far) and pools[so_far].group.workers.slots <= pool.group.workers.slots {
       continue
     }
 

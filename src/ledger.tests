@@ -36,10 +36,22 @@ test "of two groups that are equally restricted, the one that's named first goes
   }
 }
 
-test "restriction counts workers, and not labels" {
+test "restriction counts slots, and not labels" {
   text = "workers 2 a b c\nworkers 1 a b\njob a at 0s 1s:a,b 1s:c"
   var ledger = Ledger(workload.parse(text).jobs[0].groups)
   expect ledger.ask(0, 0) == 1
+}
+
+test "three one-slot workers are scarcer than two with five slots, and tie with two that have three" {
+  for (slots, tasks, first) in [
+    (4, "1s:ssd 1s:gpu", 1),
+    (2, "1s:ssd 1s:gpu", 0),
+    (2, "1s:gpu 1s:ssd", 0),
+  ] {
+    text = "workers 1 gpu ssd\nworkers 1x{slots} ssd\nworkers 2 gpu\njob a at 0s {tasks}"
+    var ledger = Ledger(workload.parse(text).jobs[0].groups)
+    expect ledger.ask(0, 0) == first
+  }
 }
 
 test "a worker gets nothing sooner than a task that it can't run" {

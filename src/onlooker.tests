@@ -9,6 +9,7 @@ type Standing = open | holding(Int) | taken_back(Int) | closed
 
 type JobView {
   needs: List<Kind>,
+  slots: List<Int>,   // This many can run each task.
   waiting: Set<Int>,  // These are task numbers.
   placeholders: Map<Placeholder, Standing> = Map(),
 }
@@ -27,6 +28,7 @@ pub fn Onlooker.watch(edit self, happenings: [Happening]) {
         expect not @jobs.has(job)
         @jobs[job] = JobView {
           waiting: Set.of(List.filled_by(needs.size, number => number)),
+          slots: needs.map(kind => @sample.slots_for(kind)),
           needs,
         }
 
@@ -48,12 +50,12 @@ fn JobView.hear(edit self, placeholder: Placeholder, message: ToWorker, workers:
   match message {
     :reserve => {
       expect standing is none
-      expect @best_for(workers[placeholder.worker], workers) is not none
+      expect @best_for(workers[placeholder.worker]) is not none
       @placeholders[placeholder] = :open
     }
     :grant(task) => if standing is some(:open) {
       expect task.job == placeholder.job
-      expect task.number == @best_for(workers[placeholder.worker], workers)
+      expect task.number == @best_for(workers[placeholder.worker])
       @waiting.swap_remove(task.number)
       @placeholders[placeholder] = :holding(task.number)
     } else {
@@ -72,16 +74,11 @@ fn JobView.hear(edit self, placeholder: Placeholder, message: ToWorker, workers:
   }
 }
 
-// Of the waiting tasks that a worker can run, returns the one that the fewest workers can. A tie
+// Of the waiting tasks that a worker can run, returns the one that the fewest slots can. A tie
 // goes to the labels that the job names first, and then to the earlier task.
-fn JobView.best_for(self, worker: Kind, workers: [Kind]) -> Int? {
+fn JobView.best_for(self, worker: Kind) -> Int? {
   @waiting.keys().filter(number => worker.meets(@needs[number])).min_by(number => {
-    needs = @needs[number]
-    (
-      workers.count(other => other.meets(needs)),
-      @needs.find(needs) else panic("it's there"),
-      number,
-    )
+    (@slots[number], @needs.find(@needs[number]) else panic("it's there"), number)
   })
 }
 

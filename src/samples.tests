@@ -64,6 +64,12 @@ pub fn Sample.slots_of(self, worker: Int) -> Int {
   if worker == 0 { @first_slots } else { @extra_workers[worker - 1].slots }
 }
 
+// Counts the slots that can run a task.
+pub fn Sample.slots_for(self, needs: Kind) -> Int {
+  @first_slots
+    + @extra_workers.sum(worker => if worker.kind.meets(needs) { worker.slots } else { 0 })
+}
+
 pub fn Sample.jobs(self) -> List<SampleJob> { [@first_job] + @other_jobs }
 
 pub fn Sample.scheduler_of(self, job: Int) -> Int {
