@@ -165,6 +165,8 @@ test "a bad workload exits with 1" with scenarios {
   with_tool(() => {
     expect run_command("", input: "workers 1\njob a at 0s 1s:gpu")
       == refusal(1, "line 2: no worker has gpu")
+    expect run_command("", input: "workers 2x8\nworkers 2x1025 gpu\njob a at 0ms 10ms\n")
+      == refusal(1, "line 2: '1025' isn't a number of slots from 1 to 1024")
     expect run_command("", input: [0xff]) == refusal(1, "the input isn't UTF-8")
     expect run_command("", input: "workers 1\njob a at 0s 2x30000y")
       == refusal(1, "the run outlasts the simulated clock's 36,000 years")
@@ -191,5 +193,305 @@ test "a reader that goes away ends the tool with 141" with scenarios {
     process = start_command("photos")
     process.close_output()
     expect process.wait_for_exit(1m) == 141
+  })
+}
+
+test "a worker with two slots has two callbacks outstanding" with scenarios {
+  input = """
+    workers 1x2
+    job a at 0ms 10ms 20ms 5ms
+    """
+  stdout = """
+         0.000  scheduler 0 takes job a
+         0.000  scheduler 0 -> worker 0: reserve a/p0
+         0.000  scheduler 0 -> worker 0: reserve a/p1
+         0.000  scheduler 0 -> worker 0: reserve a/p2
+         0.000  scheduler 0 -> worker 0: reserve a/p3
+         0.000  scheduler 0 -> worker 0: reserve a/p4
+         0.000  scheduler 0 -> worker 0: reserve a/p5
+         1.000  worker 0 -> scheduler 0: queued a/p0
+         1.000  worker 0 -> scheduler 0: callback a/p0
+         1.000  worker 0 -> scheduler 0: queued a/p1
+         1.000  worker 0 -> scheduler 0: callback a/p1
+         1.000  worker 0 -> scheduler 0: queued a/p2
+         1.000  worker 0 -> scheduler 0: queued a/p3
+         1.000  worker 0 -> scheduler 0: queued a/p4
+         1.000  worker 0 -> scheduler 0: queued a/p5
+         2.000  scheduler 0 -> worker 0: grant a/task0 for a/p0
+         2.000  scheduler 0 -> worker 0: grant a/task1 for a/p1
+         3.000  worker 0 starts a/task0
+         3.000  worker 0 starts a/task1
+        13.000  worker 0 finishes a/task0
+        13.000  worker 0 -> scheduler 0: callback a/p2
+        14.000  scheduler 0 -> worker 0: grant a/task2 for a/p2
+        14.000  scheduler 0 -> worker 0: cancel a/p5
+        14.000  scheduler 0 -> worker 0: cancel a/p4
+        14.000  scheduler 0 -> worker 0: cancel a/p3
+        15.000  worker 0 starts a/task2
+        20.000  worker 0 finishes a/task2
+        23.000  worker 0 finishes a/task1
+
+    job  tasks  arrival ms  longest task ms  late binding ms  random ms
+    a        3       0.000           20.000           23.000     21.000
+
+                        late binding  random
+    jobs finished             1 of 1  1 of 1
+    mean ms                   23.000  21.000
+    median ms                 23.000  21.000
+    95th percentile ms        23.000  21.000
+    slowest ms                23.000  21.000
+    messages sent                 21       6
+    messages lost                  0       0
+    messages repeated              0       0
+
+    """
+  with_tool(() => {
+    expect run_command("{exact} --probes 2 --trace", input) == CommandResult { stdout }
+  })
+}
+
+test "short tasks don't wait behind a long one while another slot is free" with scenarios {
+  input = """
+    workers 1x2 gpu
+    workers 1x3 ssd
+    job long at 0ms 100ms:gpu
+    job short at 5ms 3x10ms:gpu
+    job scan at 5ms 4x20ms:ssd
+    """
+  stdout = """
+    job    tasks  arrival ms  longest task ms  late binding ms  random ms
+    long       1       0.000          100.000          103.000    101.000
+    short      3       5.000           10.000           37.000     31.000
+    scan       4       5.000           20.000           45.000     41.000
+
+                        late binding   random
+    jobs finished             3 of 3   3 of 3
+    mean ms                   61.666   57.666
+    median ms                 45.000   41.000
+    95th percentile ms       103.000  101.000
+    slowest ms               103.000  101.000
+    messages sent                 62       16
+    messages lost                  0        0
+    messages repeated              0        0
+
+    """
+  with_tool(() => {
+    expect run_command("{exact} --probes 2", input) == CommandResult { stdout }
+  })
+}
+
+test "repeated messages don't run a task in a second slot" with scenarios {
+  input = """
+    workers 1x1024
+    job a at 0ms 3x10ms
+    """
+  stdout = """
+    job  tasks  arrival ms  longest task ms  late binding ms  random ms
+    a        3       0.000           10.000           13.000     11.000
+
+                        late binding  random
+    jobs finished             1 of 1  1 of 1
+    mean ms                   13.000  11.000
+    median ms                 13.000  11.000
+    95th percentile ms        13.000  11.000
+    slowest ms                13.000  11.000
+    messages sent                 18       9
+    messages lost                  0       0
+    messages repeated             18       9
+
+    """
+  with_tool(() => {
+    expect run_command("--delay 1ms --jitter 0s --loss 0 --duplicates 100 --probes 1", input)
+      == CommandResult { stdout }
+  })
+}
+
+test "a task that fewer slots can run goes first, though more workers can" with scenarios {
+  input = """
+    workers 1 gpu ssd
+    workers 1x4 ssd
+    workers 2 gpu
+    job a at 0ms 3x30ms:gpu 5x30ms:ssd
+    """
+  stdout = """
+    job  tasks  arrival ms  longest task ms  late binding ms   random ms
+    a        8       0.000           30.000       unfinished  unfinished
+
+                       late binding  random
+    jobs finished            0 of 1  0 of 1
+    messages sent                30      16
+    messages lost                 0       0
+    messages repeated             0       0
+
+    """
+  with_tool(() => {
+    expect run_command("{exact} --probes 1 --until 20ms", input) == CommandResult { stdout }
+  })
+}
+
+test "a silence frees every slot that waits for it at once, until all reports are answered"
+    with scenarios {
+  input = """
+    workers 1x2
+    job a at 0ms via 1 10ms 14.5ms
+    job b at 5ms via 0 3x5ms
+    job c at 8ms via 1 2x5ms
+    silence 0 from 9ms to 30ms
+    """
+  stdout = """
+         0.000  scheduler 1 takes job a
+         0.000  scheduler 1 -> worker 0: reserve a/p0
+         0.000  scheduler 1 -> worker 0: reserve a/p1
+         1.000  worker 0 -> scheduler 1: queued a/p0
+         1.000  worker 0 -> scheduler 1: callback a/p0
+         1.000  worker 0 -> scheduler 1: queued a/p1
+         1.000  worker 0 -> scheduler 1: callback a/p1
+         2.000  scheduler 1 -> worker 0: grant a/task0 for a/p0
+         2.000  scheduler 1 -> worker 0: grant a/task1 for a/p1
+         3.000  worker 0 starts a/task0
+         3.000  worker 0 starts a/task1
+         5.000  scheduler 0 takes job b
+         5.000  scheduler 0 -> worker 0: reserve b/p0
+         5.000  scheduler 0 -> worker 0: reserve b/p1
+         5.000  scheduler 0 -> worker 0: reserve b/p2
+         6.000  worker 0 -> scheduler 0: queued b/p0
+         6.000  worker 0 -> scheduler 0: queued b/p1
+         6.000  worker 0 -> scheduler 0: queued b/p2
+         8.000  scheduler 1 takes job c
+         8.000  scheduler 1 -> worker 0: reserve c/p0
+         8.000  scheduler 1 -> worker 0: reserve c/p1
+         9.000  worker 0 -> scheduler 1: queued c/p0
+         9.000  worker 0 -> scheduler 1: queued c/p1
+        13.000  worker 0 finishes a/task0
+        13.000  worker 0 -> scheduler 0: callback b/p0
+        14.000  scheduler 0 is silent, and misses: callback b/p0
+        16.000  worker 0 -> scheduler 0: callback b/p0
+        17.000  scheduler 0 is silent, and misses: callback b/p0
+        17.500  worker 0 finishes a/task1
+        17.500  worker 0 -> scheduler 0: callback b/p1
+        18.500  scheduler 0 is silent, and misses: callback b/p1
+        19.000  worker 0 -> scheduler 0: callback b/p0
+        20.000  scheduler 0 is silent, and misses: callback b/p0
+        20.500  worker 0 -> scheduler 0: callback b/p1
+        21.500  scheduler 0 is silent, and misses: callback b/p1
+        22.000  worker 0 -> scheduler 0: callback b/p0
+        23.000  worker 0 -> scheduler 0: gave up b/p0
+        23.000  worker 0 -> scheduler 0: gave up b/p1
+        23.000  worker 0 -> scheduler 1: callback c/p0
+        23.000  worker 0 -> scheduler 1: callback c/p1
+        23.000  scheduler 0 is silent, and misses: callback b/p0
+        24.000  scheduler 0 is silent, and misses: gave up b/p0
+        24.000  scheduler 0 is silent, and misses: gave up b/p1
+        24.000  scheduler 1 -> worker 0: grant c/task0 for c/p0
+        24.000  scheduler 1 -> worker 0: grant c/task1 for c/p1
+        25.000  worker 0 starts c/task0
+        25.000  worker 0 starts c/task1
+        26.000  worker 0 -> scheduler 0: gave up b/p0
+        26.000  worker 0 -> scheduler 0: gave up b/p1
+        27.000  scheduler 0 is silent, and misses: gave up b/p0
+        27.000  scheduler 0 is silent, and misses: gave up b/p1
+        30.000  worker 0 finishes c/task0
+        30.000  worker 0 finishes c/task1
+        32.000  worker 0 -> scheduler 0: gave up b/p0
+        32.000  worker 0 -> scheduler 0: gave up b/p1
+        33.000  scheduler 0 -> worker 0: noted b/p0
+        33.000  scheduler 0 -> worker 0: reserve b/p3
+        33.000  scheduler 0 -> worker 0: noted b/p1
+        33.000  scheduler 0 -> worker 0: reserve b/p4
+        34.000  worker 0 -> scheduler 0: queued b/p3
+        34.000  worker 0 -> scheduler 0: gave up b/p1
+        34.000  worker 0 -> scheduler 0: callback b/p2
+        34.000  worker 0 -> scheduler 0: callback b/p3
+        34.000  worker 0 -> scheduler 0: queued b/p4
+        35.000  scheduler 0 -> worker 0: noted b/p1
+        35.000  scheduler 0 -> worker 0: grant b/task0 for b/p2
+        35.000  scheduler 0 -> worker 0: grant b/task1 for b/p3
+        36.000  worker 0 starts b/task0
+        36.000  worker 0 starts b/task1
+        41.000  worker 0 finishes b/task0
+        41.000  worker 0 -> scheduler 0: callback b/p4
+        41.000  worker 0 finishes b/task1
+        42.000  scheduler 0 -> worker 0: grant b/task2 for b/p4
+        43.000  worker 0 starts b/task2
+        48.000  worker 0 finishes b/task2
+
+    job  tasks  arrival ms  longest task ms  late binding ms  random ms
+    a        2       0.000           14.500           17.500     15.500
+    b        3       5.000            5.000           43.000     16.000
+    c        2       8.000            5.000           22.000     18.000
+
+                        late binding  random
+    jobs finished             3 of 3  3 of 3
+    mean ms                   27.500  16.500
+    median ms                 22.000  16.000
+    95th percentile ms        43.000  18.000
+    slowest ms                43.000  18.000
+    messages sent                 48      14
+    messages lost                  0       0
+    messages repeated              0       0
+
+    """
+  with_tool(() => {
+    expect run_command("{exact} --probes 1 --trace", input) == CommandResult { stdout }
+  })
+}
+
+test "a task that's running carries on when its scheduler is gone for good" with scenarios {
+  input = """
+    workers 1x3
+    job a at 0ms via 0 50ms
+    job b at 5ms via 0 4x5ms
+    job c at 8ms via 1 2x5ms
+    silence 0 from 5.5ms
+    """
+  stdout = """
+    job  tasks  arrival ms  longest task ms  late binding ms  random ms
+    a        1       0.000           50.000           53.000     51.000
+    b        4       5.000            5.000       unfinished     11.000
+    c        2       8.000            5.000           15.000     13.000
+
+                        late binding  random
+    jobs finished             2 of 3  3 of 3
+    mean ms                   34.000  32.000
+    median ms                 15.000  13.000
+    95th percentile ms        53.000  51.000
+    slowest ms                53.000  51.000
+    messages sent                 30      14
+    messages lost                  0       0
+    messages repeated              0       0
+    The times only cover the 2 jobs that finished both ways.
+
+    """
+  with_tool(() => {
+    expect run_command("{exact} --probes 1", input) == CommandResult { stdout }
+  })
+}
+
+test "one-slot workers run as they did before there were slots" with scenarios {
+  input = """
+    workers 3x1
+    workers 2x1 gpu
+    job a at 0ms 4x20ms 2x30ms:gpu
+    job b at 5ms 3x10ms
+    silence 0 from 15ms to 60ms
+    """
+  stdout = """
+    job  tasks  arrival ms  longest task ms  late binding ms  random ms
+    a        6       0.000           30.000          109.747     90.555
+    b        3       5.000           10.000           54.431     95.555
+
+                        late binding  random
+    jobs finished             2 of 2  2 of 2
+    mean ms                   82.089  93.055
+    median ms                 54.431  90.555
+    95th percentile ms       109.747  95.555
+    slowest ms               109.747  95.555
+    messages sent                145      24
+    messages lost                 23       4
+    messages repeated              1       0
+
+    """
+  with_tool(() => {
+    expect run_command("--loss 20 --seed 3", input) == CommandResult { stdout }
   })
 }
