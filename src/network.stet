@@ -25,8 +25,8 @@ const end_of_time = Duration.from_seconds(Int.max_value())
 pub data ClockOverflow {}
 
 // `order` makes the events of one instant happen in the order that they were added, except that
-// postponed ones go first.
-type Entry<E> { time: Duration, order: Int, event: E }
+// postponed ones go first. The event is boxed because the agenda moves its entries so often.
+type Entry<E> { time: Duration, order: Int, event: Box<E> }
 
 fn is_earlier<E>(a: Entry<E>, b: Entry<E>) -> Bool { (a.time, a.order) < (b.time, b.order) }
 
@@ -60,7 +60,7 @@ pub fn Network.new<E>(faults: Faults, take rng: Rng) -> Network<E> { Network { f
 pub fn Network.schedule(edit self, after: Duration, take event: E) {
   require after >= 0s
 
-  @agenda.push(Entry { time: @now + after, order: @added, event }, is_earlier)
+  @agenda.push(Entry { time: @now + after, order: @added, event: Box.of(event) }, is_earlier)
   @added += 1
 }
 
@@ -70,7 +70,7 @@ pub fn Network.postpone(edit self, resumes: Duration?, take event: E) {
   require if resumes is some(time) { time >= @now }
 
   time = resumes else return
-  @agenda.push(Entry { time, order: Int.min_value() + @added, event }, is_earlier)
+  @agenda.push(Entry { time, order: Int.min_value() + @added, event: Box.of(event) }, is_earlier)
   @added += 1
 }
 
@@ -104,5 +104,5 @@ pub fn Network.next(edit self, until: Duration?) -> E? {
   if until is some(last) and time > last { return none }
   if time >= end_of_time { fail ClockOverflow {} }
   @now = time
-  (try @agenda.pop(is_earlier)).event
+  (try @agenda.pop(is_earlier)).event.value
 }
