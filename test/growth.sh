@@ -50,3 +50,10 @@ expect_quick 'a block of data for each job, on all of a few workers' '
 expect_quick 'a rare label between two common ones' '
   for (i = 0; i < n; i++) printf "workers 1 arm host%d ssd\n", i
   for (i = 0; i < n; i++) printf "job j%d at 0s 50ms:arm,host%d,ssd\n", i, i'
+
+# A list of every eligible slot would take over 30 GB here.
+expect_quick 'a block of data for each job, on many workers with many slots' '
+  printf "workers 2000x1024"
+  for (i = 0; i < n / 100; i++) printf " block%d", i
+  print ""
+  for (i = 0; i < n / 100; i++) printf "job j%d at %dms 1ms:block%d\n", i, i, i'
