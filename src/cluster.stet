@@ -127,9 +127,17 @@ pub fn Eligible.sample(self, count: Size, edit rng: random.Rng) -> List<WorkerId
 fn draw_different(count: Size, limit: Int, edit rng: random.Rng) -> List<Int> {
   require count <= limit
   claim result.size == count
+  claim every at, number in result { 0 <= number < limit and not result[..at].has(number) }
 
   var drawn = List<Int>(), moved = Map<Int, Int>()
   for at in 0..count {
+    // The numbers that are left are all different, and none has been drawn.
+    invariant every left in at..limit {
+      0 <= (moved.get(left) else left) < limit
+        and not drawn.has(moved.get(left) else left)
+        and every other in at..left { (moved.get(other) else other) != (moved.get(left) else left) }
+    }
+
     chosen = at + rng.below(limit - at)
     drawn.push(moved.get(chosen) else chosen)
     moved[chosen] = moved.get(at) else at

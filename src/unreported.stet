@@ -13,6 +13,11 @@ pub type Unreported {
   claim if @oldest_first.get(@first_unanswered) is some(first) { @unanswered.has(first) }
 
 pub fn Unreported.new(take oldest_first: List<Placeholder>) -> Unreported {
+  claim result.oldest_first == oldest_first
+  claim every placeholder: Placeholder {
+    result.unanswered.has(placeholder) == oldest_first.has(placeholder)
+  }
+
   Unreported { unanswered: Set.of(oldest_first), oldest_first }
 }
 

@@ -218,6 +218,10 @@ pub fn Worker.handle(edit self, event: Event) -> List<Action> {
     }
   }
 
+  prove every action in actions {
+    if action is :send(placeholder, :gave_up) { @stages.get(placeholder) == :given_up }
+  }
+
   actions + @fill_slots()
 }
 
@@ -284,26 +288,71 @@ fn Worker.ring(edit self, alarm: Alarm) -> List<Action> {
 // Gives up every outstanding callback to a scheduler, and reports each, oldest first.
 fn Worker.give_up_on(edit self, scheduler: SchedulerId) -> List<Action> {
   proved require any placeholder, _ in @awaited { placeholder.scheduler == scheduler }
+  claim @timing == old @timing and @slots == old @slots and @running == old @running
+  claim every placeholder: Placeholder {
+    if (old @awaited).has(placeholder) and placeholder.scheduler == scheduler {
+      @stages.get(placeholder) == :given_up
+        and @is_reporting(placeholder)
+        and reports(result, placeholder)
+    } else {
+      @stages.get(placeholder) == (old @stages).get(placeholder)
+        and @is_reporting(placeholder) == (old self).is_reporting(placeholder)
+    }
+  }
 
-  oldest_first = @awaited.keys()
-    .filter(placeholder => placeholder.scheduler == scheduler)
-    .sorted_by(placeholder => @awaited[placeholder])
-  var actions = List<Action>()
-  for placeholder in oldest_first {
+  claim every placeholder: Placeholder {
+    @stages.get(placeholder) == (old @stages).get(placeholder)
+      or (old @stages).get(placeholder) == :called
+  }
+
+  claim every action in result {
+    (action is :send(placeholder, :gave_up) and @stages.get(placeholder) == :given_up)
+      or action is :set_alarm(_, :report_again(_, _))
+  }
+
+  oldest_first = @callbacks_to(scheduler)
+  for done, placeholder in oldest_first {
+    invariant identical(@queue, old @queue) and identical(@unreported, old @unreported)
+    invariant every other: Placeholder {
+      if oldest_first[..done].has(other) {
+        not @awaited.has(other) and @stages.get(other) == :given_up
+      } else {
+        @awaited.has(other) == (old @awaited).has(other)
+          and @stages.get(other) == (old @stages).get(other)
+      }
+    }
+
     @awaited.swap_remove(placeholder)
     @stages[placeholder] = :given_up
-    actions += report(placeholder, @timing.retry)
   }
 
   @queue.mark_silent(scheduler)
   @unreported[scheduler] = Unreported(oldest_first)
-  actions
+  report_each(oldest_first, @timing.retry)
+}
+
+// Lists the outstanding callbacks to a scheduler, oldest first.
+fn Worker.callbacks_to(self, scheduler: SchedulerId) -> List<Placeholder> {
+  claim every placeholder: Placeholder {
+    result.has(placeholder) == (@awaited.has(placeholder) and placeholder.scheduler == scheduler)
+  }
+
+  @awaited.keys()
+    .filter(placeholder => placeholder.scheduler == scheduler)
+    .sorted_by(placeholder => @awaited[placeholder])
 }
 
 // Calls back about the next placeholder, for as long as there's one and a slot is free.
 fn Worker.fill_slots(edit self) -> List<Action> {
+  claim @timing == old @timing and @slots == old @slots and @running == old @running
+  claim identical(@unreported, old @unreported)
+    and only_calls_back(old @stages, @stages, result, @timing)
+  claim if @running + @awaited.size < @slots { not @queue.has_ready() }
+
   var actions = List<Action>()
   while @running + @awaited.size < @slots and @queue.pop() is some(placeholder) {
+    invariant only_calls_back(old @stages, @stages, actions, @timing)
+
     if @stages.get(placeholder) != :queued { continue }
     @stages[placeholder] = :called
     @awaited[placeholder] = @calls
@@ -315,6 +364,29 @@ fn Worker.fill_slots(edit self) -> List<Action> {
   actions
 }
 
+// Says whether some queued placeholders are now waited for, with just the actions that takes.
+spec fn only_calls_back(
+  was: Map<Placeholder, Stage>,
+  now: Map<Placeholder, Stage>,
+  actions: [Action],
+  timing: Timing,
+) -> Bool {
+  (every placeholder: Placeholder {
+    now.get(placeholder) == was.get(placeholder)
+      or (was.get(placeholder) == :queued
+        and now.get(placeholder) == :called
+        and calls_back(actions, placeholder, timing)
+        and actions.has(:set_alarm(timing.wait, :give_up(placeholder))))
+  })
+    and every action in actions {
+      match action {
+        :send(placeholder, :callback) => now.get(placeholder) == :called
+        :set_alarm(after, :give_up(_)) => after == timing.wait
+        else => action is :set_alarm(_, :call_again(_))
+      }
+    }
+}
+
 fn call_back(placeholder: Placeholder, timing: Timing) -> List<Action> {
   [:send(placeholder, :callback), :set_alarm(timing.retry, :call_again(placeholder))]
 }
@@ -323,4 +395,16 @@ fn call_back(placeholder: Placeholder, timing: Timing) -> List<Action> {
 // noted. That reply is also how the worker learns that a silent scheduler is back.
 fn report(placeholder: Placeholder, interval: Duration) -> List<Action> {
   [:send(placeholder, :gave_up), :set_alarm(interval, :report_again(placeholder, interval))]
+}
+
+fn report_each(placeholders: [Placeholder], interval: Duration) -> List<Action> {
+  claim every placeholder in placeholders { reports(result, placeholder) }
+  claim every action in result {
+    (action is :send(placeholder, :gave_up) and placeholders.has(placeholder))
+      or action is :set_alarm(_, :report_again(_, _))
+  }
+
+  var actions = List<Action>()
+  for placeholder in placeholders { actions += report(placeholder, interval) }
+  actions
 }
