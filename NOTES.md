@@ -1,7 +1,7 @@
 # Notes
 
 ## Open questions about the spec
-None.
+- **Should a second answer to a settled report prompt another report?** The ticket says that any message which doesn't settle one does, so it does. But that report's answer may be a second one too, so messages keep circulating until the worker's last report is settled, and duplicates multiply them. `workers 1x64`, `job a at 0s 2000x10ms` and `silence 0 from 1ms to 110ms`, with `--duplicates 10`, send 13.7 million messages, and take far longer than one-slot workers would. If an answer to any of the reports that were given up together prompted nothing, they'd send 47,000, and one-slot runs wouldn't change. That's one condition in `Worker.handle`, and its claim.
 
 ## Rules that must always hold
 1. A repeated callback gets the same task, and never uses up a second one.
@@ -31,7 +31,7 @@ None.
 - A silent scheduler is paused, and forgets nothing. Silences that touch or overlap count as one. Jobs that arrive meanwhile start when it's back, in the order that they arrived, and the delay counts toward their times. No other scheduler takes them over.
 - Once a scheduler is gone for good, workers' regular reports to it are left out of the run, and so aren't traced or counted.
 - Workers never fail.
-- No workload is refused for its total size, and the slow cases that README.md lists may stay slow. Slots make a run about as long as that many one-slot workers would.
+- No workload is refused for its total size, and the slow cases that README.md lists may stay slow. Slots make a run about as long as that many one-slot workers would, except in those cases.
 - A task that no single worker can run is refused when the workload is read, and so are two jobs with the same name.
 - Times are rounded down to a microsecond. A run fails if anything, even an alarm that's no longer needed, falls past the clock's end at about 36,000 years. A count is at most 4,294,967,295.
 - The summary's times only cover the jobs that finished both ways. A median or a percentile is the nearest rank, so it's always some job's time.

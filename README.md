@@ -2,7 +2,7 @@
 
 Simulates independent schedulers that bind short tasks late, and compares the jobs' completion times with random placement.
 
-A scheduler leaves placeholders for a job with a random sample of workers. A worker that reaches one calls back, and only then gets a task. Leftover placeholders are canceled and lost ones are replaced, over a network that loses, repeats and reorders messages. The baseline sends each task straight to a random eligible worker, over the same kind of network.
+A scheduler leaves placeholders for a job with a random sample of workers. A worker that reaches one calls back, and only then gets a task. It does so whenever one of its slots is free. Leftover placeholders are canceled and lost ones are replaced, over a network that loses, repeats and reorders messages. The baseline sends each task straight to the worker of a random eligible slot, over the same kind of network.
 
 ## Running it
 Build it with `stet build`, which writes tmp/main.
@@ -44,15 +44,17 @@ A job's time runs from its arrival until its last task ends. To follow every mes
 
 It exits with 1 for a bad workload, 2 for a bad option or an unreadable file, 3 if output was lost, and 141 if its reader went away. An unfinished job isn't an error.
 
-A million tasks take about 10 seconds and 600 MB. Nothing limits a workload to what fits in memory, so one that's far too large crashes or is killed. These make a run slow:
+A million tasks take about 10 seconds and 600 MB, whether on 64,000 one-slot workers, 1,000 of 64 slots or 100 of 1024. Nothing limits a workload to what fits in memory, so one that's far too large crashes or is killed. These make a run slow:
 - **Heavy loss.** Late binding needs several messages in a row to get through, so above about 90% loss a run takes very long, unless `--until` ends it.
-- **A long silence that ends, or a long `--wait` for a silent scheduler.** Workers keep trying to reach it, and each try is simulated. An hour's silence with 1,000 such workers takes about 12 seconds, and a week's with one takes a second.
+- **A long silence that ends, or a long `--wait` for a silent scheduler.** Workers keep reporting each callback that they gave up, and each try is simulated. An hour's silence with 1,000 such reports takes about 12 seconds, and a week's with one takes a second.
 - **Many different sets of labels in one job, or many schedulers in one worker's queue.** The time grows with the square of either. With 20,000, it's 2 or 3 seconds.
+- **A scheduler that comes back with a lot to say to a worker that gave up many callbacks.** Each message prompts a report, and each answer but the first prompts another, until all are settled. A silence just after a job of 100,000 tasks arrives takes 14 seconds on `100x64`, and 3 on one-slot workers. With more `--duplicates` than `--loss`, these messages multiply, and even a small run can take very long.
 
 ## The workload
     schedulers 3                  # 2 if this is left out. They're numbered from 0.
     workers 9                     # Each runs one task at a time.
     workers 3 gpu ssd             # Three more, which have two labels.
+    workers 100x8 gpu             # A hundred more, which each have 8 slots.
 
     job resize at 0ms 8x80ms      # Eight tasks of 80ms. Jobs go to the schedulers in turn,
     job faces at 40ms via 2 3x120ms:gpu,ssd 60ms   # unless they name one. Three tasks need both labels.
@@ -62,24 +64,42 @@ A million tasks take about 10 seconds and 600 MB. Nothing limits a workload to w
 
 Schedulers and workers come first. Jobs can be in any order.
 
+## Slots
+A worker has from 1 to 1024 slots, and runs a task in each. They share its one queue and its one number. Both columns sample slots, so a bigger machine gets more work, and a task is more restricted when fewer slots can run it.
+
+examples/slots.jobs has the jobs of the first example, with its twelve workers joined into `workers 3x3` and `workers 1x3 gpu`. A randomly placed task no longer waits while its machine has a free slot, so late binding wins by less:
+
+    $ tmp/main examples/slots.jobs --summary
+                        late binding   random
+    jobs finished             8 of 8   8 of 8
+    mean ms                  206.935  333.216
+    median ms                163.382  340.618
+    95th percentile ms       402.560  420.571
+    slowest ms               402.560  420.571
+    messages sent                388      100
+    messages lost                  2        0
+    messages repeated              5        0
+
 ## What's proved
 **A scheduler** keeps these rules for any events, in any order, about the placeholders that it has left. They're written out in src/scheduler_rules.stet, and are proved of the `Scheduler` that the simulator calls.
 - A task is only granted in reply to a callback. A repeated callback gets the same task, and uses up no other.
-- A task is only granted to a worker that's on its group's list, and `Cluster.eligible` lists exactly the workers that have all of the labels. Putting each task in the right group is only tested.
-- A first callback, for a placeholder that hasn't been canceled or given up, gets a waiting task of its job whenever the worker can run one. No task that it could have had instead can run on fewer workers. A tie goes to the earlier group, and then to the earlier task.
+- A task is only granted to a worker that's on its group's list, and `Cluster.eligible` lists exactly the workers that have all of the labels, and adds up their slots. Putting each task in the right group is only tested.
+- A first callback, for a placeholder that hasn't been canceled or given up, gets a waiting task of its job whenever the worker can run one. No task that it could have had instead can run on fewer slots. A tie goes to the earlier group, and then to the earlier task.
 - A job starts with exactly `--probes` placeholders for each task, and every waiting task always has at least that many open at workers that can run it. One that's unconfirmed when its reply is due, or that its worker gives up, is replaced if its tasks are still waiting.
 - Once none of a job's tasks is waiting, a cancel is sent for each leftover placeholder. Until then, one is only canceled if it's unconfirmed when its reply is due, if its worker gives it up, or if its worker calls back and can run none of them. A canceled placeholder never gets a task.
 - Every report that a worker gave up is answered, and an event about one job changes no other.
 
 **A worker** keeps these whatever it receives, in any order.
-- It sets an alarm for the fixed wait as it starts to wait for an answer, and stops waiting when that rings. It then waits for none of that scheduler's placeholders until the scheduler answers its report that it gave up.
-- It keeps each placeholder until it's canceled, given up or has started a task, and is never idle while it has one from a scheduler that isn't being passed over. It never calls back about one after its cancel has arrived.
-- It repeats a callback for as long as it waits, and a report that it gave up until that's answered. That is, each of these sets an alarm, and is sent again when that rings. Any other message from that scheduler prompts the report too.
-- It runs one task at a time, and only one that it was granted while it waited. It's only busy while it runs one.
+- Its running tasks and outstanding callbacks together never exceed its slots. It starts exactly the tasks that it's granted while it waits for them, and counts each as running until it's told that a task has ended.
+- It sets an alarm for the fixed wait as it makes each new callback. If that's still outstanding when the alarm rings, it gives up and reports all its callbacks to that scheduler, and no others. It then waits for none of that scheduler's placeholders until all of those reports are answered.
+- It keeps each placeholder until it's canceled, given up or has started a task, and no slot is free while it has one queued from a scheduler that isn't being passed over. It never calls back about one after its cancel has arrived.
+- It repeats each callback for as long as it waits, and each report until that's answered. That is, each of these sets an alarm, and is sent again when that rings. A message that settles a report prompts none, and any other from that scheduler prompts just one that's unanswered.
+
+**Under random placement,** a worker books each task for the first moment, from its arrival on, when one of its slots is done with the tasks that came before. The task then holds one slot for its length of time.
 
 **No task runs twice.** That's proved of any number of schedulers, jobs and workers together, on a network that may lose, repeat, reorder or make up any message, except that it can't make up a grant or a worker's report that it gave up (src/at_most_once.stet). That network is a model, so the simulator's own wiring isn't part of this proof.
 
-**The simulator** gives late binding and random placement the same options, as they were parsed. Every worker has the `--wait` that was asked for, and every scheduler the `--probes`. The clock never goes back, or passes an event that's still on its agenda. Neither run's clock passes `--until`, and neither run succeeds while an event is still due by then.
+**The simulator** gives late binding and random placement the same options, as they were parsed. Every worker under late binding has the slots and the `--wait` that were asked for, and every scheduler the `--probes`. The clock never goes back, or passes an event that's still on its agenda. Neither run's clock passes `--until`, and neither run succeeds while an event is still due by then.
 
 **Joining a scheduler's silences** changes no moment of them. A lookup finds one exactly when the scheduler is silent, and gives the time when it's next awake.
 
@@ -89,20 +109,20 @@ Each of these is about calls that return, so none says that a run ends or can't 
 A scheduler panics at an event about a job that it doesn't have, or about a placeholder number that it hasn't reached, and if it's given the same job twice. That the simulator never does so is only tested.
 
 ## What's only tested
-Generated runs have up to 60% loss, repeated and reordered messages, and silences. They check these from end to end, against the generated workload:
+Generated runs have workers of 1 to 4 slots, up to 60% loss, repeated and reordered messages, and silences. They check these from end to end, against the generated workload:
 - Every job finishes unless its scheduler is gone for good, and no placeholder is left behind.
-- Each task runs once, for its own length of time, on a free worker that has its labels.
+- Each task runs once, for its own length of time, in a free slot of a worker that has its labels.
 - Each first grant is of the most restricted task, every leftover is sent a cancel, and a worker stops calling back once that has reached it.
-- No wait is longer than `--wait`, and a worker's wait runs out at most once in each silence. In all, it waits for a silent scheduler for at most that long, plus the time that a message can take. A silent scheduler sends nothing.
+- No wait is longer than `--wait`, and a worker's wait runs out at most once in each silence. In all, however many slots it has, it waits for a silent scheduler for at most that long, plus the time that a message can take. A silent scheduler sends nothing.
 - A scheduler takes its jobs in the order that they arrived, and it doesn't matter how a silence is split into lines.
 - The times and the counts of messages are those that were seen, and `--until` changes nothing but which jobs finish.
 
 So passing each event to the right node, carrying out its actions and ringing alarms on time are tested, and not proved. So are these:
-- That schedulers sample workers evenly and independently, of each other and of the network's faults.
-- That a worker serves its placeholders in order, and how long it leaves between reports.
+- That schedulers sample slots evenly and independently, of each other and of the network's faults, and use every eligible slot before any again.
+- That a worker serves its placeholders in order, that the oldest report goes first and is the one that's prompted, and how long it leaves between reports.
 - Reading the options and the workload, which includes giving each task its own number.
-- The network's faults, random placement, the report and the trace. The example above is one of the tests.
-- That runs stay quick with 200,000 jobs, workers, silences or labels (test/growth.sh).
+- The network's faults, the rest of random placement, the report and the trace. Both examples above are tests.
+- That runs stay quick with 200,000 jobs, workers, silences or labels (test/growth.sh), and with many slots (test/slots.sh).
 
 ## The code
-The nodes' rules are in src/scheduler.stet (with dispatch.stet and ledger.stet, for one job) and src/worker.stet, and their messages are in src/protocol.stet. They use no clock or network: each takes an event and returns actions. src/late_binding.stet and src/random_placement.stet run the two experiments on src/network.stet, and src/silence.stet says when a scheduler is silent.
+The nodes' rules are in src/scheduler.stet (with dispatch.stet and ledger.stet, for one job) and src/worker.stet (with worker_queue.stet and unreported.stet), and their messages are in src/protocol.stet. They use no clock or network: each takes an event and returns actions. src/late_binding.stet and src/random_placement.stet run the two experiments on src/network.stet, and src/silence.stet says when a scheduler is silent.

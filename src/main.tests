@@ -2,6 +2,7 @@
 import server/scenarios { CommandResult, run_command, start_command }
 
 const photos: [u8] = embed "../examples/photos.jobs"
+const slots: [u8] = embed "../examples/slots.jobs"
 const readme: [u8] = embed "../README.md"
 const two_jobs = "workers 1\njob first at 0ms 2x100ms\njob second at 1s 50ms\n"
 
@@ -50,6 +51,13 @@ test "the example prints what README.md shows" with scenarios {
       .lines()
       .map(line => if line.is_empty() { "" } else { "    {line}" })
     expect readme.contains("$ tmp/main examples/photos.jobs\n{lines.join("\n")}\n\nA job's time")
+  })
+}
+
+test "the example of slots prints what README.md shows" with scenarios {
+  with_tool(() => {
+    lines = run_command("--summary", input: slots).stdout.lines().map(line => "    {line}\n")
+    expect readme.contains("$ tmp/main examples/slots.jobs --summary\n{lines.join("")}\n")
   })
 }
 
