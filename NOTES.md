@@ -1,7 +1,7 @@
 # Notes
 
 ## Open questions about the spec
-- **Should a second answer to a settled report prompt another report?** The ticket says that any message which doesn't settle one does, so it does. But that report's answer may be a second one too, so messages keep circulating until the worker's last report is settled, and duplicates multiply them. `workers 1x64`, `job a at 0s 2000x10ms` and `silence 0 from 1ms to 110ms`, with `--duplicates 10`, send 13.7 million messages, and take far longer than one-slot workers would. If an answer to any of the reports that were given up together prompted nothing, they'd send 47,000, and one-slot runs wouldn't change. That's one condition in `Worker.handle`, and its claim.
+- **Should a silent scheduler's placeholders fill a worker's queue?** Read as written, the ticket for `--queue` says so, since they're neither canceled nor called back about. But that breaks rules 4 and 6. With `workers 1`, `job a at 0s 10ms`, `job b at 20ms 10ms`, `silence 0 from 1ms` and `--queue 1`, the idle worker would turn b away forever, and the run wouldn't end. So while a worker passes a scheduler over, its placeholders take no room from other schedulers. They still count against its own new ones, and none is dropped. The price is that a queue can be over its limit when that scheduler is back, until enough have been served or canceled.
 
 ## Rules that must always hold
 1. A repeated callback gets the same task, and never uses up a second one.
@@ -14,6 +14,8 @@
 8. Schedulers choose workers independently of each other.
 9. Both columns of the report come from the same workload and options, and cover the same time.
 10. In either column, no slot is free while its worker has something queued that it could serve.
+11. A worker turns a placeholder away only when it's full, and never drops one that it has accepted to make room.
+12. Without `--queue`, one-slot workers give exactly the output that they gave before there was that option, for every seed.
 
 ## Other rules
 - A worker has from 1 to 1024 slots, which share its one queue and its one number.
@@ -22,11 +24,13 @@
 - Among equally restricted tasks, those whose labels appear first in the job's line go first, and tasks with the same labels go in order.
 - Placeholders for tasks with the same labels are drawn for different eligible slots, until every such slot has one, and then the draw starts again. A replacement is drawn evenly from all eligible slots. Any slot of its worker may serve a placeholder.
 - A worker serves placeholders in the order that they arrived. Those that it passes over keep their places.
+- With `--queue N`, a worker is full while it has at least N placeholders for each of its slots waiting their turn. One that's canceled or called back about takes no room, and one that's passed over takes none from another scheduler.
+- A full worker turns away any placeholder that's new to it. It sends nothing, not even a prompted report, and remembers nothing, so a second copy is judged afresh. The message isn't counted as lost. A placeholder that it knows, even just from a cancel, is answered whether or not it's full.
 - Each callback is repeated and timed separately. It holds its slot until it's canceled or given up, or its task ends.
 - When a callback's wait runs out, the worker gives up all its outstanding callbacks to that scheduler, reports each, oldest first, and then refills the freed slots. It passes over that scheduler's placeholders until all of those reports are answered.
 - A task whose hand-over is lost is only offered to others once its worker says that it gave up. A stale copy of the callback still gets the same task, which the worker ignores.
 - A node retries 1ms after the slowest possible round trip. A worker repeats each report that it gave up at doubling intervals, up to 16 times that long, so it may take that long to notice that a scheduler is back. It never stops trying.
-- A message that answers one of those reports prompts no report. Any other from that scheduler, even a second copy of an answer, prompts only the oldest unanswered one.
+- An answer to any of the reports that were given up together prompts no report, even if it's a second copy. Any other message from that scheduler that isn't turned away, even an answer to an earlier wait's report, prompts only the oldest unanswered one. The rest wait for their regular repeats.
 - Random placement draws an eligible slot evenly for each task. That slot's worker starts its tasks in the order that they reached it, each as soon as any slot is free.
 - A silent scheduler is paused, and forgets nothing. Silences that touch or overlap count as one. Jobs that arrive meanwhile start when it's back, in the order that they arrived, and the delay counts toward their times. No other scheduler takes them over.
 - Once a scheduler is gone for good, workers' regular reports to it are left out of the run, and so aren't traced or counted.
