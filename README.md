@@ -48,7 +48,6 @@ A million tasks take about 10 seconds and 600 MB, whether on 64,000 one-slot wor
 - **Heavy loss.** Late binding needs several messages in a row to get through, so above about 90% loss a run takes very long, unless `--until` ends it.
 - **A long silence that ends, or a long `--wait` for a silent scheduler.** Workers keep reporting each callback that they gave up, and each try is simulated. An hour's silence with 1,000 such reports takes about 12 seconds, and a week's with one takes a second.
 - **Many different sets of labels in one job, or many schedulers in one worker's queue.** The time grows with the square of either. With 20,000, it's 2 or 3 seconds.
-- **A scheduler that comes back with a lot to say to a worker that gave up many callbacks.** Each message prompts a report, and each answer but the first prompts another, until all are settled. A silence just after a job of 100,000 tasks arrives takes 14 seconds on `100x64`, and 3 on one-slot workers. With more `--duplicates` than `--loss`, these messages multiply, and even a small run can take very long.
 
 ## The workload
     schedulers 3                  # 2 if this is left out. They're numbered from 0.
@@ -93,7 +92,7 @@ examples/slots.jobs has the jobs of the first example, with its twelve workers j
 - Its running tasks and outstanding callbacks together never exceed its slots. It starts exactly the tasks that it's granted while it waits for them, and counts each as running until it's told that a task has ended.
 - It sets an alarm for the fixed wait as it makes each new callback. If that's still outstanding when the alarm rings, it gives up and reports all its callbacks to that scheduler, and no others. It then waits for none of that scheduler's placeholders until all of those reports are answered.
 - It keeps each placeholder until it's canceled, given up or has started a task, and no slot is free while it has one queued from a scheduler that isn't being passed over. It never calls back about one after its cancel has arrived.
-- It repeats each callback for as long as it waits, and each report until that's answered. That is, each of these sets an alarm, and is sent again when that rings. A message that settles a report prompts none, and any other from that scheduler prompts just one that's unanswered.
+- It repeats each callback for as long as it waits, and each report until that's answered. That is, each of these sets an alarm, and is sent again when that rings. An answer to any of the reports that were given up together prompts none, even if it's a second copy. Any other message from that scheduler prompts just one that's unanswered.
 
 **Under random placement,** a worker books each task for the first moment, from its arrival on, when one of its slots is done with the tasks that came before. The task then holds one slot for its length of time.
 

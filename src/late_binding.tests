@@ -308,3 +308,12 @@ test "the times and the traffic that are reported are those that were seen" (sam
 test "a time limit only leaves out the jobs that end after it" (sample: Sample) {
   sample.check_until(conditions => completions(sample.text(), conditions))
 }
+
+// This once sent 13.7 million.
+test "a scheduler's return doesn't flood the network with reports" {
+  text = "workers 1x64\njob a at 0s 2000x10ms\nsilence 0 from 1ms to 110ms"
+  faults = Faults { delay: 500us, jitter: 500us, loss: 1.0, duplicates: 10.0 }
+  var simulation = simulation_of(text, Conditions { ..exact, faults })
+  while simulation.step() is not none { expect simulation.network.traffic.sent < 100_000 }
+  expect simulation.score.completions() is [some(_)]
+}

@@ -503,3 +503,117 @@ test "one-slot workers run as they did before there were slots" with scenarios {
     expect run_command("--loss 20 --seed 3", input) == CommandResult { stdout }
   })
 }
+
+test "a second answer to a report prompts no other" with scenarios {
+  input = """
+    workers 1x2
+    job a at 0ms 2x5ms
+    silence 0 from 1.5ms to 11.5ms
+    """
+  stdout = """
+         0.000  scheduler 0 takes job a
+         0.000  scheduler 0 -> worker 0: reserve a/p0 (repeated)
+         0.000  scheduler 0 -> worker 0: reserve a/p1 (repeated)
+         1.000  worker 0 -> scheduler 0: queued a/p0 (repeated)
+         1.000  worker 0 -> scheduler 0: callback a/p0 (repeated)
+         1.000  worker 0 -> scheduler 0: queued a/p0 (repeated)
+         1.000  worker 0 -> scheduler 0: queued a/p1 (repeated)
+         1.000  worker 0 -> scheduler 0: callback a/p1 (repeated)
+         1.000  worker 0 -> scheduler 0: queued a/p1 (repeated)
+         2.000  scheduler 0 is silent, and misses: queued a/p0
+         2.000  scheduler 0 is silent, and misses: queued a/p0
+         2.000  scheduler 0 is silent, and misses: callback a/p0
+         2.000  scheduler 0 is silent, and misses: callback a/p0
+         2.000  scheduler 0 is silent, and misses: queued a/p0
+         2.000  scheduler 0 is silent, and misses: queued a/p0
+         2.000  scheduler 0 is silent, and misses: queued a/p1
+         2.000  scheduler 0 is silent, and misses: queued a/p1
+         2.000  scheduler 0 is silent, and misses: callback a/p1
+         2.000  scheduler 0 is silent, and misses: callback a/p1
+         2.000  scheduler 0 is silent, and misses: queued a/p1
+         2.000  scheduler 0 is silent, and misses: queued a/p1
+         4.000  worker 0 -> scheduler 0: callback a/p0 (repeated)
+         4.000  worker 0 -> scheduler 0: callback a/p1 (repeated)
+         5.000  scheduler 0 is silent, and misses: callback a/p0
+         5.000  scheduler 0 is silent, and misses: callback a/p0
+         5.000  scheduler 0 is silent, and misses: callback a/p1
+         5.000  scheduler 0 is silent, and misses: callback a/p1
+         7.000  worker 0 -> scheduler 0: callback a/p0 (repeated)
+         7.000  worker 0 -> scheduler 0: callback a/p1 (repeated)
+         8.000  scheduler 0 is silent, and misses: callback a/p0
+         8.000  scheduler 0 is silent, and misses: callback a/p0
+         8.000  scheduler 0 is silent, and misses: callback a/p1
+         8.000  scheduler 0 is silent, and misses: callback a/p1
+        10.000  worker 0 -> scheduler 0: callback a/p0 (repeated)
+        10.000  worker 0 -> scheduler 0: callback a/p1 (repeated)
+        11.000  worker 0 -> scheduler 0: gave up a/p0 (repeated)
+        11.000  worker 0 -> scheduler 0: gave up a/p1 (repeated)
+        11.000  scheduler 0 is silent, and misses: callback a/p0
+        11.000  scheduler 0 is silent, and misses: callback a/p0
+        11.000  scheduler 0 is silent, and misses: callback a/p1
+        11.000  scheduler 0 is silent, and misses: callback a/p1
+        11.500  scheduler 0 -> worker 0: cancel a/p0 (repeated)
+        11.500  scheduler 0 -> worker 0: reserve a/p2 (repeated)
+        11.500  scheduler 0 -> worker 0: cancel a/p1 (repeated)
+        11.500  scheduler 0 -> worker 0: reserve a/p3 (repeated)
+        12.000  scheduler 0 -> worker 0: noted a/p0 (repeated)
+        12.000  scheduler 0 -> worker 0: noted a/p0 (repeated)
+        12.000  scheduler 0 -> worker 0: noted a/p1 (repeated)
+        12.000  scheduler 0 -> worker 0: noted a/p1 (repeated)
+        12.500  worker 0 -> scheduler 0: gave up a/p0 (repeated)
+        12.500  worker 0 -> scheduler 0: gave up a/p0 (repeated)
+        12.500  worker 0 -> scheduler 0: queued a/p2 (repeated)
+        12.500  worker 0 -> scheduler 0: gave up a/p0 (repeated)
+        12.500  worker 0 -> scheduler 0: queued a/p2 (repeated)
+        12.500  worker 0 -> scheduler 0: gave up a/p0 (repeated)
+        12.500  worker 0 -> scheduler 0: gave up a/p0 (repeated)
+        12.500  worker 0 -> scheduler 0: gave up a/p0 (repeated)
+        12.500  worker 0 -> scheduler 0: queued a/p3 (repeated)
+        12.500  worker 0 -> scheduler 0: gave up a/p0 (repeated)
+        12.500  worker 0 -> scheduler 0: queued a/p3 (repeated)
+        12.500  worker 0 -> scheduler 0: gave up a/p0 (repeated)
+        13.000  worker 0 -> scheduler 0: callback a/p2 (repeated)
+        13.000  worker 0 -> scheduler 0: callback a/p3 (repeated)
+
+    job  tasks  arrival ms  longest task ms  late binding ms  random ms
+    a        2       0.000            5.000       unfinished      6.000
+
+                       late binding  random
+    jobs finished            0 of 1  1 of 1
+    messages sent                38      12
+    messages lost                 0       0
+    messages repeated            38      12
+
+    """
+  options = "--delay 1ms --jitter 0s --loss 0 --duplicates 100 --probes 1 --until 13ms --trace"
+  with_tool(() => {
+    expect run_command(options, input) == CommandResult { stdout }
+  })
+}
+
+test "reports don't multiply when every message is repeated" with scenarios {
+  input = """
+    workers 1x8
+    job a at 0s 20x10ms
+    silence 0 from 1.5ms to 110ms
+    """
+  stdout = """
+    job  tasks  arrival ms  longest task ms  late binding ms  random ms
+    a       20       0.000           10.000          190.000     31.000
+
+                        late binding  random
+    jobs finished             1 of 1  1 of 1
+    mean ms                  190.000  31.000
+    median ms                190.000  31.000
+    95th percentile ms       190.000  31.000
+    slowest ms               190.000  31.000
+    messages sent                953     120
+    messages lost                  0       0
+    messages repeated            953     120
+
+    """
+  options = "--delay 1ms --jitter 0s --loss 0 --duplicates 100 --probes 2"
+  with_tool(() => {
+    expect run_command(options, input) == CommandResult { stdout }
+  })
+}

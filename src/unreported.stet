@@ -5,9 +5,15 @@ import ./protocol { Placeholder }
 pub type Unreported {
   pub readonly oldest_first: List<Placeholder>,
   pub readonly unanswered: Set<Placeholder>,
+  answered: Set<Placeholder> = Set(),
   first_unanswered: Size = 0,
 }
   claim every placeholder in @unanswered { @oldest_first.has(placeholder) }
+  claim every placeholder: Placeholder {
+    @answered.has(placeholder)
+      == (@oldest_first.has(placeholder) and not @unanswered.has(placeholder))
+  }
+
   claim @first_unanswered <= @oldest_first.size
   claim every at in 0..@first_unanswered { not @unanswered.has(@oldest_first[at]) }
   claim if @oldest_first.get(@first_unanswered) is some(first) { @unanswered.has(first) }
@@ -19,6 +25,13 @@ pub fn Unreported.new(take oldest_first: List<Placeholder>) -> Unreported {
   }
 
   Unreported { unanswered: Set.of(oldest_first), oldest_first }
+}
+
+// Says whether a placeholder is one of these, even if its report has been answered.
+pub fn Unreported.has(self, placeholder: Placeholder) -> Bool {
+  claim result == @oldest_first.has(placeholder)
+
+  @unanswered.has(placeholder) or @answered.has(placeholder)
 }
 
 // Returns the oldest whose report hasn't been answered.
@@ -35,7 +48,7 @@ pub fn Unreported.settle(edit self, placeholder: Placeholder) {
     @unanswered.has(other) == (other != placeholder and (old @unanswered).has(other))
   }
 
-  @unanswered.swap_remove(placeholder)
+  if @unanswered.swap_remove(placeholder) { @answered.add(placeholder) }
   while @oldest_first.get(@first_unanswered) is some(first) and not @unanswered.has(first) {
     @first_unanswered += 1
   }

@@ -9,5 +9,8 @@ test "matches a plain list, whatever order the answers come in" (answers: List<N
     unreported.settle(numbered(number))
     left.retain(placeholder => placeholder.number != number)
     expect unreported.oldest() == left.first() and unreported.unanswered == Set.of(left)
+    for other in 0..=5 {
+      expect unreported.has(numbered(other)) == (other is 0 | 1 | 3 | 4)
+    }
   }
 }

@@ -72,6 +72,12 @@ fn Worker.is_reporting(self, placeholder: Placeholder) -> Bool {
   @unreported.get(placeholder.scheduler) is some(given_up) and given_up.unanswered.has(placeholder)
 }
 
+// Says whether a placeholder was given up together with one that's still being reported, or is that
+// one. If a second answer about it prompted a report, answers and reports would feed each other.
+fn Worker.is_in_unsettled_batch(self, placeholder: Placeholder) -> Bool {
+  @unreported.get(placeholder.scheduler) is some(given_up) and given_up.has(placeholder)
+}
+
 // Says whether an event ends this callback, by ending the wait for any to the same scheduler.
 pub spec fn Worker.gives_up(self, event: Event, placeholder: Placeholder) -> Bool {
   event is :alarm(:give_up(expired))
@@ -133,12 +139,13 @@ pub fn Worker.handle(edit self, event: Event) -> List<Action> {
     reports(result, placeholder)
   }
 
-  // A message that settles a report prompts none. Any other prompts only the oldest that's left.
+  // An answer to any of the reports that were given up together prompts none. Any other message
+  // prompts only the oldest that's left.
   claim if event is :message(about, message) {
     every placeholder: Placeholder {
       result.has(:send(placeholder, :gave_up))
-        == (not (message is :noted and (old self).is_reporting(about))
-          and @unreported.get(about.scheduler) is some(given_up)
+        == (@unreported.get(about.scheduler) is some(given_up)
+          and not (message is :noted and given_up.oldest_first.has(about))
           and given_up.oldest() == placeholder)
     }
   }
@@ -204,7 +211,7 @@ pub fn Worker.handle(edit self, event: Event) -> List<Action> {
   }
 
   actions = match event {
-    :message(placeholder, :noted) if @is_reporting(placeholder) => {
+    :message(placeholder, :noted) if @is_in_unsettled_batch(placeholder) => {
       @settle(placeholder)
       []
     }
@@ -258,7 +265,7 @@ fn Worker.receive(edit self, placeholder: Placeholder, message: ToWorker) -> Lis
 
       []
     }
-    :noted => []  // Its report was already settled.
+    :noted => []  // It's about an earlier wait, whose reports were all settled.
   }
 }
 

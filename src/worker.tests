@@ -134,10 +134,20 @@ test "a scheduler is passed over until all reports are answered, and only the ol
   _ = worker.handle(:alarm(:give_up(a1)))
   expect worker.handle(:message(a3, :grant(task))) == [:send(a1, :gave_up)]
   expect worker.handle(:message(a2, :noted)) == []
-  expect worker.handle(:message(a2, :noted)) == [:send(a1, :gave_up)]
+  expect worker.handle(:message(a2, :noted)) == []
+  expect worker.handle(:message(a2, :cancel)) == [:send(a1, :gave_up)]
   expect worker.handle(:alarm(:report_again(a2, 3ms))) == []
   expect sends(worker.handle(:alarm(:report_again(a3, 3ms)))) == [:send(a3, :gave_up)]
   expect worker.handle(:message(a1, :noted)) == []
   expect worker.handle(:message(a3, :cancel)) == [:send(a3, :gave_up)]
   expect sends(worker.handle(:message(a3, :noted))) == [:send(a4, :callback)]
+}
+
+test "an answer about an earlier wait prompts a report, and a second one about this wait doesn't" {
+  var worker = worker_with([a1, a2, a3, a4], slots: 2)
+  _ = worker.handle(:alarm(:give_up(a1)))
+  for placeholder in [a1, a2] { _ = worker.handle(:message(placeholder, :noted)) }
+  _ = worker.handle(:alarm(:give_up(a3)))
+  for _ in 0..2 { expect worker.handle(:message(a3, :noted)) == [] }
+  expect worker.handle(:message(a2, :noted)) == [:send(a4, :gave_up)]
 }
