@@ -22,6 +22,7 @@ pub type Happening =
   | sent_to_worker(Placeholder, ToWorker, copies: Int)
   | sent_to_scheduler(Placeholder, ToScheduler, copies: Int)
   | missed(Placeholder, ToScheduler)  // It reached a silent scheduler.
+  | turned_away(Placeholder)          // It reached a full worker.
   | started(WorkerId, Task)
   | finished(WorkerId, Task)
 
@@ -139,6 +140,7 @@ fn Simulation.step_worker(edit self, id: WorkerId, event: worker.Event) -> List<
         @network.schedule(task.duration, :task_finished(id, task))
         happenings.push(:started(id, task))
       }
+      :turn_away(placeholder) => happenings.push(:turned_away(placeholder))
     }
   }
 

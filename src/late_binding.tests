@@ -291,7 +291,7 @@ test "the times and the traffic that are reported are those that were seen" (sam
       expect started_at.swap_remove(task) == (id, now - durations[task.job][task.number])
       ends[task.job].push(now - jobs[task.job].arrival_ms * 1ms)
     }
-    :arrived(_) | :missed(_, _) => {}
+    :arrived(_) | :missed(_, _) | :turned_away(_) => {}
   })
 
   for job, time in simulation.score.completions() {

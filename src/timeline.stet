@@ -18,6 +18,9 @@ pub fn line(jobs: [Job], now: Duration, happening: Happening) -> Text {
     :missed(about, message) => {
       "scheduler {about.scheduler} is silent, and misses: {to_scheduler(jobs, about, message)}"
     }
+    :turned_away(about) => {
+      "worker {about.worker} is full, and turns away: {to_worker(jobs, about, :reserve)}"
+    }
     :started(worker, task) => "worker {worker} starts {task_name(jobs, task)}"
     :finished(worker, task) => "worker {worker} finishes {task_name(jobs, task)}"
   }

@@ -1,9 +1,10 @@
 // The rules that a worker follows. It takes one event at a time, and returns what to do about it.
 import ./cluster { SchedulerId, Slots }
 import ./protocol { Placeholder, Timing, ToScheduler, ToWorker }
+import ./room { Room }
 import ./unreported { Unreported }
 import ./worker_queue { Queue }
-import ./workload { Task }
+import ./workload { Count, Task }
 
 // A report to a silent scheduler is repeated less and less often, down to once in this many retry
 // intervals.
@@ -20,6 +21,7 @@ pub type Action =
   | send(Placeholder, ToScheduler)
   | set_alarm(after: Duration, Alarm)
   | start(Placeholder, Task)
+  | turn_away(Placeholder)  // Nothing is sent. This only says what happened, for the trace.
 
 // How far a placeholder has come. The last three are final, and are remembered so that a late copy
 // of a message can't bring it back.
@@ -37,6 +39,7 @@ pub type Worker {
   pub readonly stages: Map<Placeholder, Stage> = Map(),
   pub readonly queue: Queue = Queue(),  // A canceled placeholder stays here until it's reached.
   pub readonly unreported: Map<SchedulerId, Unreported> = Map(),
+  room: Box<Room>?,  // This is boxed so that workers without a limit stay small.
 }
   claim @running + @awaited.size <= @slots
 
@@ -62,7 +65,9 @@ pub type Worker {
   // waits for it while any report is unanswered, so one silence can't cost the worker two waits.
   claim every placeholder, _ in @awaited { not @unreported.has(placeholder.scheduler) }
 
-pub fn Worker.new(timing: Timing, slots: Slots) -> Worker { Worker { timing, slots } }
+pub fn Worker.new(timing: Timing, slots: Slots, limit: Count? = none) -> Worker {
+  Worker { timing, slots, room: limit.map(per_slot => Box.of(Room(per_slot))) }
+}
 
 pub spec fn Worker.is_silent(self, placeholder: Placeholder) -> Bool {
   @queue.silent.has(placeholder.scheduler)
@@ -167,7 +172,7 @@ pub fn Worker.handle(edit self, event: Event) -> List<Action> {
       :send(placeholder, :gave_up) => @stages.get(placeholder) == :given_up
       :send(placeholder, :queued) => event == :message(placeholder, :reserve)
       :set_alarm(after, :give_up(_)) => after == @timing.wait
-      :set_alarm(_, _) => true
+      :set_alarm(_, _) | :turn_away(_) => true
     }
   }
 
@@ -210,6 +215,12 @@ pub fn Worker.handle(edit self, event: Event) -> List<Action> {
     @stages.get(placeholder) is some(:started | :canceled | :given_up)
   }
 
+  if event is :message(placeholder, :reserve)
+      and @is_full_for(placeholder.scheduler)
+      and not @stages.has(placeholder) {
+    return [:turn_away(placeholder)]
+  }
+
   actions = match event {
     :message(placeholder, :noted) if @is_in_unsettled_batch(placeholder) => {
       @settle(placeholder)
@@ -232,6 +243,18 @@ pub fn Worker.handle(edit self, event: Event) -> List<Action> {
   actions + @fill_slots()
 }
 
+// A silent scheduler's placeholders take no room from the others. Otherwise they could keep an idle
+// worker full for the whole silence.
+fn Worker.is_full_for(self, scheduler: SchedulerId) -> Bool {
+  room = @room else return false
+  var taken: Int = room.taken
+  for other in @queue.silent {
+    if other != scheduler { taken -= room.taken_by(other) }
+  }
+
+  taken >= room.limit * @slots
+}
+
 fn Worker.settle(edit self, placeholder: Placeholder) {
   edit given_up = @unreported[placeholder.scheduler]
   given_up.settle(placeholder)
@@ -247,6 +270,7 @@ fn Worker.receive(edit self, placeholder: Placeholder, message: ToWorker) -> Lis
       if not @stages.has(placeholder) {
         @queue.push(placeholder)
         @stages[placeholder] = :queued
+        if edit @room is some(room) { room.enter(placeholder.scheduler) }
       }
 
       [:send(placeholder, :queued)]
@@ -259,6 +283,10 @@ fn Worker.receive(edit self, placeholder: Placeholder, message: ToWorker) -> Lis
     }
     :cancel => {
       @awaited.swap_remove(placeholder)
+      if edit @room is some(room) and @stages.get(placeholder) == :queued {
+        room.leave(placeholder.scheduler)
+      }
+
       if @stages.get(placeholder) is not some(:started | :given_up) {
         @stages[placeholder] = :canceled
       }
@@ -362,6 +390,7 @@ fn Worker.fill_slots(edit self) -> List<Action> {
 
     if @stages.get(placeholder) != :queued { continue }
     @stages[placeholder] = :called
+    if edit @room is some(room) { room.leave(placeholder.scheduler) }
     @awaited[placeholder] = @calls
     @calls += 1
     actions += call_back(placeholder, @timing)

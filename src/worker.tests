@@ -8,8 +8,8 @@ const a4 = Placeholder { ..a1, number: 4 }
 const a5 = Placeholder { ..a1, number: 5 }
 const b = Placeholder { scheduler: 1, job: 1, number: 0, worker: 0 }
 
-fn worker_with(placeholders: [Placeholder], slots: Slots = 1) -> Worker {
-  var worker = Worker(Timing { retry: 3ms, wait: 10ms }, slots)
+fn worker_with(placeholders: [Placeholder], slots: Slots = 1, limit: Count? = none) -> Worker {
+  var worker = Worker(Timing { retry: 3ms, wait: 10ms }, slots, limit)
   for placeholder in placeholders { _ = worker.handle(:message(placeholder, :reserve)) }
   worker
 }
@@ -150,4 +150,60 @@ test "an answer about an earlier wait prompts a report, and a second one about t
   _ = worker.handle(:alarm(:give_up(a3)))
   for _ in 0..2 { expect worker.handle(:message(a3, :noted)) == [] }
   expect worker.handle(:message(a2, :noted)) == [:send(a4, :gave_up)]
+}
+
+fn Worker.accepts(edit self, placeholder: Placeholder) -> Bool {
+  actions = @handle(:message(placeholder, :reserve))
+  expect actions.has(:send(placeholder, :queued)) or actions == [:turn_away(placeholder)]
+  actions.has(:send(placeholder, :queued))
+}
+
+test "a worker takes one placeholder for each free slot, and then its limit for each slot" {
+  slots = each(1, 2, 1024)
+  limit = each(1, 3)
+  var worker = worker_with([], slots, limit)
+  for number in 0..5000 {
+    expect worker.accepts(Placeholder { ..a1, scheduler: number % 3, number })
+      == (number < slots + limit * slots)
+  }
+}
+
+test "the largest limit doesn't overflow" {
+  var worker = worker_with([], slots: 1024, limit: 4_294_967_295)
+  for number in 0..2000 { expect worker.accepts(Placeholder { ..a1, number }) }
+}
+
+test "a full worker answers the placeholders that it knows, and forgets the others" {
+  var worker = worker_with([a1, a2], limit: 1)
+  _ = worker.handle(:message(a4, :cancel))
+  for known in [a1, a2, a4] { expect worker.accepts(known) }
+  expect not worker.accepts(a3) and not worker.accepts(a3)
+  expect worker.handle(:message(a1, :cancel)).has(:send(a2, :callback))
+  expect worker.accepts(a3)
+  expect worker.handle(:message(a2, :cancel)).has(:send(a3, :callback))
+}
+
+test "a cancel makes room once, and only if its placeholder was waiting its turn" {
+  var worker = worker_with([a1, a2, a3], limit: 2)
+  _ = worker.handle(:message(a1, :grant(task)))
+  for placeholder in [a1, a2, a2, b] { _ = worker.handle(:message(placeholder, :cancel)) }
+  expect worker.accepts(a4) and not worker.accepts(a5)
+  expect sends(worker.handle(:task_finished)) == [:send(a3, :callback)]
+  expect worker.accepts(a5) and not worker.accepts(Placeholder { ..b, number: 1 })
+}
+
+test "a silent scheduler's placeholders take room only from its own, and none is dropped" {
+  [b2, b3] = [2, 3].map(number => Placeholder { ..b, number }) else panic("there are two")
+  var worker = worker_with([a1, a2], limit: 1)
+  expect not worker.accepts(b)
+  _ = worker.handle(:alarm(:give_up(a1)))
+  expect not worker.accepts(a3)  // This prompts no report either.
+  expect worker.accepts(b) and worker.accepts(b2) and not worker.accepts(b3)
+
+  // Once it's back, the queue is over its limit, and is served in order.
+  _ = worker.handle(:message(a1, :noted))
+  expect sends(worker.handle(:message(b, :cancel))) == [:send(a2, :callback)]
+  expect not worker.accepts(b3)
+  expect sends(worker.handle(:message(a2, :cancel))) == [:send(b2, :callback)]
+  expect worker.accepts(b3)
 }
