@@ -8,6 +8,7 @@ import ./workload { Count, Task, Workload }
 pub data Conditions {
   faults: Faults,
   probes: Count,
+  queue: Count? = none,  // This limits each worker's queue, for each of its slots.
   wait: Duration,
   seed: Int,
   until: Span? = none,

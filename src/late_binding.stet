@@ -52,7 +52,9 @@ pub fn Simulation.new(take workload: Frozen<Workload>, conditions: Conditions) -
 
   var network = conditions.network<Event>()
   for id, job in workload.jobs { network.schedule(job.arrival, :arrival(id)) }
-  workers = workload.cluster.workers.map(machine => Worker(conditions.timing(), machine.slots))
+  workers = workload.cluster.workers.map(
+    machine => Worker(conditions.timing(), machine.slots, conditions.queue)
+  )
   Simulation { score: Score(workload), workload, conditions, workers, network }
 }
 

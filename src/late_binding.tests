@@ -317,3 +317,11 @@ test "a scheduler's return doesn't flood the network with reports" {
   while simulation.step() is not none { expect simulation.network.traffic.sent < 100_000 }
   expect simulation.score.completions() is [some(_)]
 }
+
+// The worker gives up on a at 11ms, and a's other placeholder stays in its queue.
+test "a silent scheduler can't keep a worker full" {
+  text = "workers 1\njob a at 0s 10ms\njob b at 20ms 2x10ms\nsilence 0 from 1ms"
+  conditions = Conditions { ..exact, queue: 1, until: 2s }
+  expect completions(text, conditions) == [none, 25ms]
+  expect completions("{text} to 1s", conditions) is [some(_), some(b)] and b == 25ms
+}

@@ -16,6 +16,7 @@ import ./workload { Count, Workload }
 data Options {
   file: cli.File?,
   probes: Count = 2,          // placeholders to leave for each task
+  queue: Count?,              // placeholders that a worker may queue for each slot
   wait: Span = 10ms,          // how long a worker waits for a silent scheduler
   delay: Span = 500us,        // the least time that a message takes
   jitter: Span = 500us,       // how much longer a message may take
@@ -38,6 +39,7 @@ fn Options.conditions(self) -> Conditions {
   claim fails == (@wait <= @delay * 2 + @jitter)
   claim if succeeds {
     result.probes == @probes
+      and result.queue == @queue
       and result.wait == @wait
       and result.seed == @seed
       and result.until == @until
@@ -56,7 +58,7 @@ fn Options.conditions(self) -> Conditions {
     fail Failure { exit_code: 2, message }
   }
 
-  Conditions { faults, probes: @probes, wait: @wait, seed: @seed, until: @until }
+  Conditions { faults, probes: @probes, queue: @queue, wait: @wait, seed: @seed, until: @until }
 }
 
 fn read_workload(file: cli.File?) -> Workload {
