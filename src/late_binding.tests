@@ -1,6 +1,6 @@
 import ./network { Faults, Traffic }
 import ./onlooker { Onlooker }
-import ./samples { Sample, SmallSample, exact }
+import ./samples { Few, Sample, SmallSample, TinySample, exact }
 import ./workload
 
 fn simulation_of(text: Str, conditions: Conditions) -> Simulation {
@@ -324,4 +324,28 @@ test "a silent scheduler can't keep a worker full" {
   conditions = Conditions { ..exact, queue: 1, until: 2s }
   expect completions(text, conditions) == [none, 25ms]
   expect completions("{text} to 1s", conditions) is [some(_), some(b)] and b == 25ms
+}
+
+// The time limit is far beyond any sample's end. It makes a stranded job fail, instead of hanging.
+test "with a limit on queues, jobs still finish, and no ready slot turns work away" (
+  sample: TinySample,
+  queue: Few,
+) {
+  conditions = Conditions { ..sample.conditions(), queue, until: 5m }
+  var simulation = simulation_of(sample.text(), conditions), onlooker = Onlooker(sample)
+  var runs = sample.jobs().map(job => List.filled(job.needs().size, 0))
+  while simulation.step() is some(happenings) {
+    onlooker.watch(happenings)
+    for happening in happenings {
+      if happening is :started(_, task) { runs[task.job][task.number] += 1 }
+      if happening is :turned_away(placeholder) {
+        node = simulation.workers[placeholder.worker]
+        expect happenings.size == 1
+        expect node.running + node.awaited.size == sample.slots_of(placeholder.worker)
+          or node.unreported.has(placeholder.scheduler)
+      }
+    }
+  }
+
+  sample.check_runs(runs, simulation.score.completions())
 }

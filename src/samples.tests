@@ -10,7 +10,9 @@ pub const exact = Conditions {
   seed: 1,
 }
 
-type Few = Int where 1 <= it <= 4
+const max_tasks_with_limit = 30
+
+pub type Few = Int where 1 <= it <= 4
 type Millis = Int where 0 <= it <= 60
 type Share = Int where 0 <= it <= 60
 
@@ -42,6 +44,7 @@ pub data Sample {
   other_jobs: List<SampleJob>,
   pauses: List<Pause>,
   probes: Few,
+  queue: Few?,
   wait: Wait,
   jitter_ms: Few,
   loss: Share,
@@ -54,6 +57,13 @@ pub type SmallSample = Sample
   where it.other_jobs.size <= 12
     and it.pauses.size <= 12
     and it.jobs().all(job => job.rest.size <= 12)
+
+// This is for tests in which workers are often full.
+pub type TinySample = Sample
+  where it.extra_workers.size <= 2
+    and it.other_jobs.size <= 5
+    and it.pauses.size <= 5
+    and it.jobs().all(job => job.rest.size <= 2)
 
 // Worker 0 has both labels, so that every task can run somewhere.
 pub fn Sample.workers(self) -> List<Kind> {
@@ -202,5 +212,7 @@ pub fn Sample.conditions(self) -> Conditions {
     duplicates: F64(@duplicates),
   }
 
-  Conditions { faults, probes: @probes, wait: @wait.time, seed: Int(@seed) }
+  // Full workers make a run take time in proportion to the square of its tasks.
+  queue = if @jobs().sum(job => job.needs().size) <= max_tasks_with_limit { @queue } else { none }
+  Conditions { faults, probes: @probes, queue, wait: @wait.time, seed: Int(@seed) }
 }

@@ -207,3 +207,73 @@ test "a silent scheduler's placeholders take room only from its own, and none is
   expect sends(worker.handle(:message(a2, :cancel))) == [:send(b2, :callback)]
   expect worker.accepts(b3)
 }
+
+type Sender = Int where 0 <= it <= 2
+type Number = Int where 0 <= it <= 5
+type Small = Int where 1 <= it <= 2
+type Then = nothing | cancel | grant | give_up | note | finish
+
+// Each step leaves a placeholder, and then may do something to any other, so that queues fill up.
+data Step { sender: Sender, number: Number, then: Then, other: u8 }
+
+// The model is a plain list of the placeholders that are waiting their turn. It's kept from the
+// events and the actions, and not from the worker's records.
+test "a worker turns away exactly the new placeholders that find it full" (
+  slots: Small,
+  limit: Small,
+  steps: List<Step>,
+) {
+  var worker = worker_with([], slots, limit)
+  var known = Set<Placeholder>(), waiting = List<Placeholder>(), reporting = Set<Placeholder>()
+  var named = List<Placeholder>()
+  for step in steps {
+    left = Placeholder { scheduler: step.sender, job: 0, number: step.number, worker: 0 }
+    named.push(left)
+    other = named[Int(step.other) % named.size]
+    then: List<Event> = match step.then {
+      :nothing => []
+      :cancel => [:message(other, :cancel)]
+      :grant => [:message(other, :grant(task))]
+      :give_up => [:alarm(:give_up(other))]
+      :note => [:message(other, :noted)]
+      :finish => [:task_finished]
+    }
+
+    for event in [Event.message(left, :reserve)] + then {
+      actions = worker.handle(event)
+      match event {
+        :message(about, :reserve) => {
+          in_the_way = waiting.count(earlier => {
+            earlier.scheduler == about.scheduler
+              or not reporting.any(report => report.scheduler == earlier.scheduler)
+          })
+
+          if in_the_way >= limit * slots and not known.has(about) {
+            expect actions == [:turn_away(about)]
+          } else {
+            expect actions.has(:send(about, :queued)) and not actions.has(:turn_away(about))
+            if known.add(about) { waiting.push(about) }
+          }
+        }
+        :message(about, :cancel) => {
+          known.add(about)
+          waiting.retain(placeholder => placeholder != about)
+        }
+        :message(about, :noted) => { reporting.swap_remove(about) }
+        else => {}
+      }
+
+      for action in actions {
+        if action is :send(about, :gave_up) { reporting.add(about) }
+        if action is :send(about, :callback) { waiting.retain(placeholder => placeholder != about) }
+      }
+    }
+  }
+
+  // None that it accepted was dropped.
+  queued =
+    Set.of(worker.queue.lanes.values().flat_map(lane => lane.map(entry => entry.placeholder)))
+  expect waiting.all(
+    placeholder => queued.has(placeholder) and worker.stages[placeholder] is :queued
+  )
+}
