@@ -52,6 +52,8 @@ pub type System {
     every placeholder, _ in node.stages { placeholder.worker == id }
   }
 
+  claim every node in @workers { node.uses_its_slots() }
+
 spec fn is_same_task(a: Run, b: Run) -> Bool {
   a.placeholder.scheduler == b.placeholder.scheduler
     and a.placeholder.job == b.placeholder.job
@@ -78,6 +80,7 @@ pub fn System.new(
   probes: Count,
   timing: Timing,
   seed: Int,
+  queue: Count? = none,
 ) -> System {
   var nodes = List<Scheduler>()
   for id in 0..schedulers {
@@ -86,7 +89,7 @@ pub fn System.new(
     nodes.push(Scheduler(id, probes, timing, random.stream(seed, id)))
   }
 
-  System { schedulers: nodes, workers: workers.map(slots => Worker(timing, slots)) }
+  System { schedulers: nodes, workers: workers.map(slots => Worker(timing, slots, queue)) }
 }
 
 // A new job only sends `reserve`, which a worker may hear anyway.

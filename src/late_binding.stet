@@ -37,6 +37,9 @@ pub type Simulation {
   // Every worker's fixed wait is the one that the user asked for.
   claim every node in @workers { node.timing.wait == @conditions.wait }
 
+  // So is the limit on its queue, and it leaves no slot free that it could use.
+  claim every node in @workers { node.limit() == @conditions.queue and node.uses_its_slots() }
+
   // Every worker has the slots that the workload gives it.
   claim @workers.size == @workload.cluster.workers.size
   claim every id, node in @workers { node.slots == @workload.cluster.workers[id].slots }

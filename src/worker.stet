@@ -65,8 +65,44 @@ pub type Worker {
   // waits for it while any report is unanswered, so one silence can't cost the worker two waits.
   claim every placeholder, _ in @awaited { not @unreported.has(placeholder.scheduler) }
 
+  // Room is taken by exactly the placeholders that are waiting their turn.
+  claim if @room is some(room) { counts_the_queued(room, @stages) }
+
 pub fn Worker.new(timing: Timing, slots: Slots, limit: Count? = none) -> Worker {
+  claim result.limit() == limit and result.uses_its_slots()
+
   Worker { timing, slots, room: limit.map(per_slot => Box.of(Room(per_slot))) }
+}
+
+spec fn counts_the_queued(room: Room, stages: Map<Placeholder, Stage>) -> Bool {
+  room.taken == stages.count((_, stage) => stage is :queued) and every scheduler: SchedulerId {
+    room.taken_by(scheduler) == stages.count(
+      (placeholder, stage) => stage is :queued and placeholder.scheduler == scheduler
+    )
+  }
+}
+
+pub spec fn Worker.limit(self) -> Count? { @room?.limit }
+
+// No slot is free while a scheduler that isn't silent has a placeholder in the queue.
+pub spec fn Worker.uses_its_slots(self) -> Bool {
+  if @running + @awaited.size < @slots { not @queue.has_ready() } else { true }
+}
+
+// Counts the placeholders that are waiting their turn, apart from other schedulers' that are being
+// passed over.
+pub spec fn Worker.in_the_way_of(self, scheduler: SchedulerId) -> Int {
+  @stages.count((placeholder, stage) => {
+    stage is :queued and (placeholder.scheduler == scheduler or not @is_silent(placeholder))
+  })
+}
+
+// Says whether an event brings a new placeholder to a worker that's full.
+pub spec fn Worker.turns_away(self, event: Event) -> Bool {
+  event is :message(placeholder, :reserve)
+    and not @stages.has(placeholder)
+    and @limit() is some(limit)
+    and @in_the_way_of(placeholder.scheduler) >= limit * @slots
 }
 
 pub spec fn Worker.is_silent(self, placeholder: Placeholder) -> Bool {
@@ -105,6 +141,24 @@ pub spec fn calls_back(actions: [Action], placeholder: Placeholder, timing: Timi
 }
 
 pub fn Worker.handle(edit self, event: Event) -> List<Action> {
+  proved require @uses_its_slots()
+  claim @uses_its_slots()
+
+  // It turns away exactly the new placeholders that find it full, and then does nothing else.
+  claim every placeholder: Placeholder {
+    result.has(:turn_away(placeholder))
+      == (event == :message(placeholder, :reserve) and (old self).turns_away(event))
+  }
+
+  claim if (old self).turns_away(event) { result.size == 1 and identical(self, old self) }
+
+  // Whatever is in its queue, it never turns away a placeholder that it could serve at once.
+  claim every placeholder: Placeholder {
+    if result.has(:turn_away(placeholder)) {
+      @running + @awaited.size == @slots or @is_silent(placeholder)
+    }
+  }
+
   // The fixed wait. Each wait sets its alarm as it begins. When that rings, it's over, and so is
   // every other wait for that scheduler. A placeholder is only waited for once, and never while its
   // scheduler counts as silent.
@@ -131,7 +185,7 @@ pub fn Worker.handle(edit self, event: Event) -> List<Action> {
         or ((old self).is_reporting(placeholder) and event != :message(placeholder, :noted)))
   }
 
-  claim @timing == old @timing and @slots == old @slots
+  claim @timing == old @timing and @slots == old @slots and @limit() == (old self).limit()
 
   // A callback is repeated for as long as the wait lasts, and a report until it's noted.
   claim every placeholder, _ in @awaited {
@@ -145,8 +199,8 @@ pub fn Worker.handle(edit self, event: Event) -> List<Action> {
   }
 
   // An answer to any of the reports that were given up together prompts none. Any other message
-  // prompts only the oldest that's left.
-  claim if event is :message(about, message) {
+  // that isn't turned away prompts only the oldest that's left.
+  claim if event is :message(about, message) and not (old self).turns_away(event) {
     every placeholder: Placeholder {
       result.has(:send(placeholder, :gave_up))
         == (@unreported.get(about.scheduler) is some(given_up)
@@ -154,9 +208,6 @@ pub fn Worker.handle(edit self, event: Event) -> List<Action> {
           and given_up.oldest() == placeholder)
     }
   }
-
-  // No slot is free while a scheduler that isn't silent has a placeholder in the queue.
-  claim if @running + @awaited.size < @slots { not @queue.has_ready() }
 
   // It starts exactly the tasks that it's granted while it waits for them.
   claim every placeholder: Placeholder, task: Task {
@@ -207,7 +258,7 @@ pub fn Worker.handle(edit self, event: Event) -> List<Action> {
   }
 
   claim every placeholder, _ in old @stages { @stages.has(placeholder) }
-  claim if event is :message(placeholder, :reserve) {
+  claim if event is :message(placeholder, :reserve) and not (old self).turns_away(event) {
     @stages.has(placeholder) and result.has(:send(placeholder, :queued))
   }
 
@@ -246,9 +297,18 @@ pub fn Worker.handle(edit self, event: Event) -> List<Action> {
 // A silent scheduler's placeholders take no room from the others. Otherwise they could keep an idle
 // worker full for the whole silence.
 fn Worker.is_full_for(self, scheduler: SchedulerId) -> Bool {
+  claim result == (@limit() is some(limit) and @in_the_way_of(scheduler) >= limit * @slots)
+
   room = @room else return false
   var taken: Int = room.taken
   for other in @queue.silent {
+    invariant taken == @stages.count((placeholder, stage) => {
+      stage is :queued
+        and (placeholder.scheduler == scheduler
+          or not @is_silent(placeholder)
+          or _rest.has(placeholder.scheduler))
+    })
+
     if other != scheduler { taken -= room.taken_by(other) }
   }
 
@@ -324,6 +384,7 @@ fn Worker.ring(edit self, alarm: Alarm) -> List<Action> {
 fn Worker.give_up_on(edit self, scheduler: SchedulerId) -> List<Action> {
   proved require any placeholder, _ in @awaited { placeholder.scheduler == scheduler }
   claim @timing == old @timing and @slots == old @slots and @running == old @running
+  claim @limit() == (old self).limit()
   claim every placeholder: Placeholder {
     if (old @awaited).has(placeholder) and placeholder.scheduler == scheduler {
       @stages.get(placeholder) == :given_up
@@ -380,9 +441,10 @@ fn Worker.callbacks_to(self, scheduler: SchedulerId) -> List<Placeholder> {
 // Calls back about the next placeholder, for as long as there's one and a slot is free.
 fn Worker.fill_slots(edit self) -> List<Action> {
   claim @timing == old @timing and @slots == old @slots and @running == old @running
+  claim @limit() == (old self).limit()
   claim identical(@unreported, old @unreported)
     and only_calls_back(old @stages, @stages, result, @timing)
-  claim if @running + @awaited.size < @slots { not @queue.has_ready() }
+  claim @uses_its_slots()
 
   var actions = List<Action>()
   while @running + @awaited.size < @slots and @queue.pop() is some(placeholder) {
