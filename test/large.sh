@@ -21,3 +21,13 @@ awk '$1 == "mean" { is_fast = 100 < $3 && $3 * 3 < $4 } END { exit !is_fast }' o
 # take time in proportion to the queue.
 printf 'workers 1\njob a at 0s 100000x10ms\n' | "$PROGRAM" --summary --loss 30 > out
 grep -q 'jobs finished  *1 of 1  *1 of 1$' out
+
+# Nor must deciding whether it's full. Half of these placeholders are canceled while they're queued.
+printf 'workers 1\njob a at 0s 200000x10ms\n' \
+  | timeout 60 "$PROGRAM" --summary --queue 4294967295 > out
+grep -q 'jobs finished  *1 of 1  *1 of 1$' out
+
+# Short queues fill up, and one scheduler goes for good. Only its tenth of the jobs may be unfinished.
+{ head -n 3004 busy; echo 'silence 0 from 1s'; } > limited
+timeout 120 "$PROGRAM" limited --queue 1 > out
+awk '$1 ~ /^j[0-9]*[1-9]$/ && $5 != "unfinished" { n++ } END { exit n != 2700 }' out
