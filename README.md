@@ -35,6 +35,7 @@ A job's time runs from its arrival until its last task ends. To follow every mes
 | Option | Default | Meaning |
 |-|-|-|
 | `--probes N` | 2 | placeholders to leave for each task |
+| `--queue N` | no limit | placeholders that a worker may queue for each slot, from 1 to 4294967295. Runs may be slow while every eligible worker stays full |
 | `--wait TIME` | 10ms | the fixed wait for a silent scheduler, which has to be longer than an average round trip |
 | `--delay TIME`, `--jitter TIME` | 0.5ms each | a message takes the delay, and a random part of the jitter |
 | `--loss PERCENT`, `--duplicates PERCENT` | 1 each | messages that are lost, and that arrive twice |
@@ -45,6 +46,7 @@ A job's time runs from its arrival until its last task ends. To follow every mes
 It exits with 1 for a bad workload, 2 for a bad option or an unreadable file, 3 if output was lost, and 141 if its reader went away. An unfinished job isn't an error.
 
 A million tasks take about 10 seconds and 600 MB, whether on 64,000 one-slot workers, 1,000 of 64 slots or 100 of 1024. Nothing limits a workload to what fits in memory, so one that's far too large crashes or is killed. These make a run slow:
+- **`--queue`, while every eligible worker stays full.** Each placeholder that's turned away is replaced every few simulated milliseconds, and each try takes time and memory. On one worker with `--queue 1`, a job of `1000x10ms` takes about 12 seconds and 750 MB, and one of three ten-minute tasks takes over a second.
 - **Heavy loss.** Late binding needs several messages in a row to get through, so above about 90% loss a run takes very long, unless `--until` ends it.
 - **A long silence that ends, or a long `--wait` for a silent scheduler.** Workers keep reporting each callback that they gave up, and each try is simulated. An hour's silence with 1,000 such reports takes about 12 seconds, and a week's with one takes a second.
 - **Many different sets of labels in one job, or many schedulers in one worker's queue.** The time grows with the square of either. With 20,000, it's 2 or 3 seconds.
@@ -79,6 +81,15 @@ examples/slots.jobs has the jobs of the first example, with its twelve workers j
     messages lost                  2        0
     messages repeated              5        0
 
+## Limiting queues
+With `--queue N`, a worker is full while it has at least N placeholders for each of its slots waiting their turn. One that's canceled, or that it has called back about, takes no room. A full worker turns away any placeholder that's new to it, and the trace shows:
+
+         1.000  worker 0 is full, and turns away: reserve a/p2
+
+It sends nothing and remembers nothing, so the scheduler cancels and replaces the placeholder when its reply is due. The message isn't counted as lost. A placeholder that the worker already knows is answered, full or not. Random placement has no placeholders, so the option doesn't change it.
+
+While a worker is passing over a silent scheduler, that scheduler's placeholders take no room from the others, or they could block the worker for the whole silence. They're kept, so the queue may be over its limit for a while once the scheduler is back.
+
 ## What's proved
 **A scheduler** keeps these rules for any events, in any order, about the placeholders that it has left. They're written out in src/scheduler_rules.stet, and are proved of the `Scheduler` that the simulator calls.
 - A task is only granted in reply to a callback. A repeated callback gets the same task, and uses up no other.
@@ -91,14 +102,15 @@ examples/slots.jobs has the jobs of the first example, with its twelve workers j
 **A worker** keeps these whatever it receives, in any order.
 - Its running tasks and outstanding callbacks together never exceed its slots. It starts exactly the tasks that it's granted while it waits for them, and counts each as running until it's told that a task has ended.
 - It sets an alarm for the fixed wait as it makes each new callback. If that's still outstanding when the alarm rings, it gives up and reports all its callbacks to that scheduler, and no others. It then waits for none of that scheduler's placeholders until all of those reports are answered.
-- It keeps each placeholder until it's canceled, given up or has started a task, and no slot is free while it has one queued from a scheduler that isn't being passed over. It never calls back about one after its cancel has arrived.
-- It repeats each callback for as long as it waits, and each report until that's answered. That is, each of these sets an alarm, and is sent again when that rings. An answer to any of the reports that were given up together prompts none, even if it's a second copy. Any other message from that scheduler prompts just one that's unanswered.
+- It keeps each placeholder that it accepts until it's canceled, given up or has started a task, and no slot is free while it has one queued from a scheduler that isn't being passed over. It never calls back about one after its cancel has arrived.
+- It turns a placeholder away exactly when that's new to it and it's full, as described above, and then sends nothing and changes nothing. It never does so without a limit, or while it has a free slot and isn't passing that scheduler over.
+- It repeats each callback for as long as it waits, and each report until that's answered. That is, each of these sets an alarm, and is sent again when that rings. An answer to any of the reports that were given up together prompts none, even if it's a second copy. Any other message from that scheduler, unless it's turned away, prompts just one that's unanswered.
 
 **Under random placement,** a worker books each task for the first moment, from its arrival on, when one of its slots is done with the tasks that came before. The task then holds one slot for its length of time.
 
 **No task runs twice.** That's proved of any number of schedulers, jobs and workers together, on a network that may lose, repeat, reorder or make up any message, except that it can't make up a grant or a worker's report that it gave up (src/at_most_once.stet). That network is a model, so the simulator's own wiring isn't part of this proof.
 
-**The simulator** gives late binding and random placement the same options, as they were parsed. Every worker under late binding has the slots and the `--wait` that were asked for, and every scheduler the `--probes`. The clock never goes back, or passes an event that's still on its agenda. Neither run's clock passes `--until`, and neither run succeeds while an event is still due by then.
+**The simulator** gives late binding and random placement the same options, as they were parsed. Every worker under late binding has the slots, the `--queue` and the `--wait` that were asked for, and every scheduler the `--probes`. The clock never goes back, or passes an event that's still on its agenda. Neither run's clock passes `--until`, and neither run succeeds while an event is still due by then.
 
 **Joining a scheduler's silences** changes no moment of them. A lookup finds one exactly when the scheduler is silent, and gives the time when it's next awake.
 
@@ -108,7 +120,7 @@ Each of these is about calls that return, so none says that a run ends or can't 
 A scheduler panics at an event about a job that it doesn't have, or about a placeholder number that it hasn't reached, and if it's given the same job twice. That the simulator never does so is only tested.
 
 ## What's only tested
-Generated runs have workers of 1 to 4 slots, up to 60% loss, repeated and reordered messages, and silences. They check these from end to end, against the generated workload:
+Generated runs have workers of 1 to 4 slots, up to 60% loss, repeated and reordered messages, and silences. Some with few tasks have a `--queue` of 1 to 4. They check these from end to end, against the generated workload:
 - Every job finishes unless its scheduler is gone for good, and no placeholder is left behind.
 - Each task runs once, for its own length of time, in a free slot of a worker that has its labels.
 - Each first grant is of the most restricted task, every leftover is sent a cancel, and a worker stops calling back once that has reached it.
@@ -121,7 +133,8 @@ So passing each event to the right node, carrying out its actions and ringing al
 - That a worker serves its placeholders in order, that the oldest report goes first and is the one that's prompted, and how long it leaves between reports.
 - Reading the options and the workload, which includes giving each task its own number.
 - The network's faults, the rest of random placement, the report and the trace. Both examples above are tests.
-- That runs stay quick with 200,000 jobs, workers, silences or labels (test/growth.sh), and with many slots (test/slots.sh).
+- That runs stay quick with 200,000 jobs, workers, silences or labels (test/growth.sh), with many slots (test/slots.sh), and with a long limited queue (test/large.sh).
+- That a scheduler's return from a silence doesn't flood the network with reports.
 
 ## The code
-The nodes' rules are in src/scheduler.stet (with dispatch.stet and ledger.stet, for one job) and src/worker.stet (with worker_queue.stet and unreported.stet), and their messages are in src/protocol.stet. They use no clock or network: each takes an event and returns actions. src/late_binding.stet and src/random_placement.stet run the two experiments on src/network.stet, and src/silence.stet says when a scheduler is silent.
+The nodes' rules are in src/scheduler.stet (with dispatch.stet and ledger.stet, for one job) and src/worker.stet (with worker_queue.stet, room.stet and unreported.stet), and their messages are in src/protocol.stet. They use no clock or network: each takes an event and returns actions. src/late_binding.stet and src/random_placement.stet run the two experiments on src/network.stet, and src/silence.stet says when a scheduler is silent.
