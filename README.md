@@ -91,30 +91,33 @@ It sends nothing and remembers nothing, so the scheduler cancels and replaces th
 While a worker is passing over a silent scheduler, that scheduler's placeholders take no room from the others, or they could block the worker for the whole silence. They're kept, so the queue may be over its limit for a while once the scheduler is back.
 
 ## What's proved
-**A scheduler** keeps these rules for any events, in any order, about the placeholders that it has left. They're written out in src/scheduler_rules.stet, and are proved of the `Scheduler` that the simulator calls.
+These rules are about late binding, except where they name random placement. None says that a run ends or can't panic.
+
+**A scheduler** keeps these whatever it hears about its placeholders, in any order (src/scheduler_rules.stet).
 - A task is only granted in reply to a callback. A repeated callback gets the same task, and uses up no other.
-- A task is only granted to a worker that's on its group's list, and `Cluster.eligible` lists exactly the workers that have all of the labels, and adds up their slots. Putting each task in the right group is only tested.
-- A first callback, for a placeholder that hasn't been canceled or given up, gets a waiting task of its job whenever the worker can run one. No task that it could have had instead can run on fewer slots. A tie goes to the earlier group, and then to the earlier task.
-- A job starts with exactly `--probes` placeholders for each task, and every waiting task always has at least that many open at workers that can run it. One that's unconfirmed when its reply is due, or that its worker gives up, is replaced if its tasks are still waiting.
-- Once none of a job's tasks is waiting, a cancel is sent for each leftover placeholder. Until then, one is only canceled if it's unconfirmed when its reply is due, if its worker gives it up, or if its worker calls back and can run none of them. A canceled placeholder never gets a task.
+- A task is only granted to a worker on its list of eligible workers. The list for a set of labels has exactly the workers with all of those labels, and the right total of slots. Giving each task the list for its own labels is only tested.
+- A placeholder's first callback gets the most restricted of its job's waiting tasks that the worker can run, unless the placeholder was canceled or given up. A tie goes to the job's earlier set of labels, and then to the earlier task. A canceled placeholder never gets a task.
+- A job starts with exactly `--probes` placeholders for each task. The scheduler always keeps at least that many open for each waiting task, sent to workers that can run it. That includes any that were lost or turned away, until it notices.
+- A placeholder that's unconfirmed when its reply is due, or that its worker gives up, is replaced if its tasks are still waiting.
+- Once none of a job's tasks is waiting, a cancel is sent for each leftover placeholder. Until then, one is only canceled if it's unconfirmed when its reply is due, if its worker gives it up, or if its worker calls back and can run none of them.
 - Every report that a worker gave up is answered, and an event about one job changes no other.
 
 **A worker** keeps these whatever it receives, in any order.
 - Its running tasks and outstanding callbacks together never exceed its slots. It starts exactly the tasks that it's granted while it waits for them, and counts each as running until it's told that a task has ended.
-- It sets an alarm for the fixed wait as it makes each new callback. If that's still outstanding when the alarm rings, it gives up and reports all its callbacks to that scheduler, and no others. It then waits for none of that scheduler's placeholders until all of those reports are answered.
-- It keeps each placeholder that it accepts until it's canceled, given up or has started a task, and no slot is free while it has one queued from a scheduler that isn't being passed over. It never calls back about one after its cancel has arrived.
-- It turns a placeholder away exactly when that's new to it and it's full, as described above, and then sends nothing and changes nothing. It never does so without a limit, or while it has a free slot and isn't passing that scheduler over.
-- It repeats each callback for as long as it waits, and each report until that's answered. That is, each of these sets an alarm, and is sent again when that rings. An answer to any of the reports that were given up together prompts none, even if it's a second copy. Any other message from that scheduler, unless it's turned away, prompts just one that's unanswered.
+- It sets an alarm for the fixed wait as it makes each new callback. If that callback is still outstanding when the alarm rings, it gives up all its callbacks to that scheduler, and no others, and reports each. It then passes over that scheduler's placeholders until all of those reports are answered.
+- It keeps each placeholder that it accepts until it's canceled, given up or has started a task. It never calls back about one after its cancel has arrived.
+- No slot is free while it has a placeholder queued from a scheduler that it isn't passing over.
+- It turns a placeholder away exactly when the placeholder is new to it and it's full, as "Limiting queues" describes. It then sends nothing and changes nothing. It never turns one away without `--queue`, or if it could serve it at once.
+- It repeats each callback for as long as it waits, and each report until that's answered, provided that its alarms ring.
+- While it's passing a scheduler over, a message from that scheduler makes it repeat one unanswered report at once. The exceptions are a placeholder that it turns away, and an answer to any report from the latest wait, even a second copy.
 
-**Under random placement,** a worker books each task for the first moment, from its arrival on, when one of its slots is done with the tasks that came before. The task then holds one slot for its length of time.
+**No task runs twice under late binding,** with any number of schedulers, jobs and workers (src/at_most_once.stet). That's proved on a model network, which may lose, repeat or reorder any message, and make up any but a grant or a worker's report that it gave up. The simulator's own wiring isn't part of this proof.
 
-**No task runs twice.** That's proved of any number of schedulers, jobs and workers together, on a network that may lose, repeat, reorder or make up any message, except that it can't make up a grant or a worker's report that it gave up (src/at_most_once.stet). That network is a model, so the simulator's own wiring isn't part of this proof.
+**Under random placement,** a worker books each task for the first moment, from its arrival on, when one of its slots is done with the tasks that came before. The task then holds one slot for its length of time. That each task runs just once, on a worker that has its labels and the slots that were asked for, is only tested.
 
-**The simulator** gives late binding and random placement the same options, as they were parsed. Every worker under late binding has the slots, the `--queue` and the `--wait` that were asked for, and every scheduler the `--probes`. The clock never goes back, or passes an event that's still on its agenda. Neither run's clock passes `--until`, and neither run succeeds while an event is still due by then.
+**The simulator** gives late binding and random placement the same options, as they were parsed. Every worker under late binding has the slots, the `--queue` and the `--wait` that were asked for, and every scheduler the `--probes`. In both runs, the clock never goes back, skips an event or passes `--until`, and the run doesn't finish while an event is still due by then.
 
-**Joining a scheduler's silences** changes no moment of them. A lookup finds one exactly when the scheduler is silent, and gives the time when it's next awake.
-
-Each of these is about calls that return, so none says that a run ends or can't panic.
+**Silences** that touch or overlap are joined without adding or losing a moment. Looking one up says correctly whether the scheduler is silent, and when it's next awake.
 
 ## What's checked at run time
 A scheduler panics at an event about a job that it doesn't have, or about a placeholder number that it hasn't reached, and if it's given the same job twice. That the simulator never does so is only tested.
