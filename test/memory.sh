@@ -1,0 +1,66 @@
+#!/bin/sh
+# Measures the peak memory of the built program, $PROGRAM.
+set -eu
+
+env time -f %M -o peak true || { echo 'this needs GNU time' > "$SKIP_FILE"; exit 0; }
+
+# Takes an exit code and options, and runs the workload in the file jobs. Sets mb to its peak memory.
+measure() {
+  expected_code=$1
+  shift
+  code=0
+  env time -f %M -o peak "$PROGRAM" jobs "$@" > out 2> err || code=$?
+  [ "$code" = "$expected_code" ] || { echo "unexpected exit code $code: $(cat err)"; exit 1; }
+  mb=$(($(tail -n 1 peak) * 1024 / 1000000))
+}
+
+status=0
+
+# Takes a title and a limit in MB.
+expect_under() {
+  [ "$mb" -lt "$2" ] || { echo "$1: took $mb MB, and should take under $2"; status=1; }
+}
+
+# Takes a title and what cksum prints for the output.
+expect_output() {
+  [ "$(cksum < out)" = "$2" ] || { echo "$1: the output changed: $(tail out)"; status=1; }
+}
+
+# Prints a line of workers for each label, which lack just that one, and then jobs that each need a
+# different five. Takes the labels, the workers on a line, the jobs, their unit of time and a task.
+five_label_jobs() {
+  awk -v n="$1" -v count="$2" -v jobs="$3" -v unit="$4" -v task="$5" 'BEGIN {
+    for (lacks = 0; lacks < n; lacks++) {
+      printf "workers %d", count
+      for (i = 0; i < n; i++) if (i != lacks) printf " f%d", i
+      print ""
+    }
+    for (a = 0; a < n; a++) for (b = a + 1; b < n; b++) for (c = b + 1; c < n; c++)
+      for (d = c + 1; d < n; d++) for (e = d + 1; e < n && job < jobs; e++) {
+        printf "job j%d at %d%s %s:f%d,f%d,f%d,f%d,f%d\n", job, job, unit, task, a, b, c, d, e
+        job++
+      }
+  }'
+}
+
+five_label_jobs 20 3200 10000 ms 100ms > jobs
+measure 0
+expect_under '10,000 sets of labels' 300
+expect_output '10,000 sets of labels' '4212263509 700530'
+
+five_label_jobs 13 25000 1287 s 1ms > jobs
+measure 0 --delay 1ms --jitter 0s --loss 0 --duplicates 0 --probes 1 --summary
+expect_under '1,287 sets of labels' 300
+diff - out <<'END'
+                    late binding        random
+jobs finished       1287 of 1287  1287 of 1287
+mean ms                    4.000         2.000
+median ms                  4.000         2.000
+95th percentile ms         4.000         2.000
+slowest ms                 4.000         2.000
+messages sent               5148          2574
+messages lost                  0             0
+messages repeated              0             0
+END
+
+exit $status
