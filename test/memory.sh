@@ -63,4 +63,39 @@ messages lost                  0             0
 messages repeated              0             0
 END
 
+# Takes a seed, a factor for the counts of workers, and whether the jobs' labels vary.
+drawn_labels() {
+  awk -v seed="$1" -v factor="$2" -v is_varied="$3" '
+    function below(n) { return int(rand() * n) }
+    function labels(share, separator,   i, text) {
+      for (i = 0; i < 16; i++) if (rand() < share) text = text separator "f" i
+      return text
+    }
+    BEGIN {
+      srand(seed)
+      for (line = below(12); line >= 0; line--) {
+        printf "workers %dx%d all", (1 + below(5)) * factor, 1 + below(2) * below(1024)
+        print labels(line ? 0.8 : 1, " ")
+      }
+      for (job = 0; job < 300; job++) {
+        printf "job j%d at %dms", job, job
+        for (task = below(3); task >= 0; task--) printf " 1ms:all%s", labels(is_varied * 0.2, ",")
+        print ""
+      }
+    }'
+}
+
+# Whatever the cluster, varied labels cost no more when its lines have larger counts.
+for seed in 1 2 3 4 5 6; do
+  for factor in 1 3000; do
+    drawn_labels $seed $factor 0 > jobs
+    measure 0
+    alike=$mb
+    drawn_labels $seed $factor 1 > jobs
+    measure 0
+    if [ $factor = 1 ]; then extra=$((mb - alike)); fi
+  done
+  expect_under "varied labels, seed $seed" $((alike + extra + 10))
+done
+
 exit $status
