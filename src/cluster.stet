@@ -10,107 +10,192 @@ pub type Slots = Int where 1 <= it <= max_slots  // A worker can run this many t
 
 pub data Machine { slots: Slots, labels: Labels }
 
+// The workers from one line of a workload, which are all alike. Their ids run from `start` up to
+// `end`, and each has this many slots.
+pub data Rack { start: u32, end: u32, slots: Slots }
+
+pub fn Rack.has(self, worker: WorkerId) -> Bool { @start <= worker < @end }
+
 pub type Cluster {
-  pub readonly workers: List<Machine> = [],  // A worker's id is its position here.
-  by_label: Map<Text, Set<WorkerId>> = Map(),
+  // The claims speak of single workers, whose ids are their positions here. Only racks are stored.
+  pub readonly workers: ProofOnly<List<Machine>> = proof_only([]),
+  pub readonly size: Size = 0,
+  racks: List<Rack> = [],
+  by_label: Map<Text, Set<Int>> = Map(),  // These are positions in `racks`.
 }
-  claim every label: Text, worker: WorkerId {
-    is_listed(@by_label, label, worker)
-      == (0 <= worker < @workers.size and @workers[worker].labels.has(label))
+  claim @size == @workers.size == (@racks.last()?.end else 0)
+  claim every at, rack in @racks {
+    rack.start == (@racks.get(at - 1)?.end else 0) and rack.end <= @size
   }
 
-fn is_listed(by_label: Map<Text, Set<WorkerId>>, label: Text, worker: WorkerId) -> Bool {
-  by_label.get(label) is some(workers) and workers.has(worker)
+  claim are_in_order(@racks)
+  claim every worker in 0..@size {
+    any rack in @racks { rack.has(worker) }
+  }
+  claim every rack in @racks { has_its_slots(rack, @workers) }
+  claim every label: Text, at: Int {
+    if is_listed(@by_label, label, at) { 0 <= at < @racks.size }
+  }
+
+  claim every at, rack in @racks {
+    every label: Text, worker: WorkerId {
+      if rack.has(worker) {
+        is_listed(@by_label, label, at) == @workers[worker].labels.has(label)
+      }
+    }
+  }
+
+// No rack is empty, and each ends before any later one starts.
+spec fn are_in_order(racks: [Rack]) -> Bool {
+  every at, rack in racks {
+    rack.start < rack.end and every earlier in 0..at { racks[earlier].end <= rack.start }
+  }
 }
 
-fn ids_in(start: Size, end: Size) -> List<WorkerId> {
-  claim every worker: WorkerId { result.has(worker) == (start <= worker < end) }
+spec fn has_its_slots(rack: Rack, workers: [Machine]) -> Bool {
+  every id, machine in workers {
+    if rack.has(id) { machine.slots == rack.slots }
+  }
+}
 
-  List.filled_by(end - start, at => start + at)
+fn is_listed(by_label: Map<Text, Set<Int>>, label: Text, at: Int) -> Bool {
+  by_label.get(label) is some(positions) and positions.has(at)
+}
+
+fn numbers_below(limit: Size) -> List<Int> {
+  claim every number: Int { result.has(number) == (0 <= number < limit) }
+
+  List.filled_by(limit, number => number)
 }
 
 pub fn Cluster.new() -> Cluster { Cluster {} }
 
 pub fn Cluster.add_workers(edit self, count: Size, machine: Machine) {
+  require count > 0
   claim @workers == old @workers + List.filled(count, machine)
 
-  first = @workers.size
-  @workers.grow_by(count, machine)
+  added = @racks.size
+  @racks.push(Rack { start: u32(@size), end: u32(@size + count), slots: machine.slots })
+  @size += count
+  @workers = proof_only(@workers + range_list(0, count).map(_ => machine))
   for done, label in machine.labels {
-    invariant every other: Text, worker: WorkerId {
-      is_listed(@by_label, other, worker)
-        == (is_listed(old @by_label, other, worker)
-          or (first <= worker < first + count and machine.labels[..done].has(other)))
+    invariant every other: Text, at: Int {
+      is_listed(@by_label, other, at)
+        == (is_listed(old @by_label, other, at)
+          or (at == added and machine.labels[..done].has(other)))
     }
 
-    @by_label.get_or_insert(label, Set()).extend(ids_in(first, first + count))
+    @by_label.get_or_insert(label, Set()).add(added)
   }
 }
 
-// The workers that may run some task. The fewer slots they have, the more restricted the task is.
-pub type Eligible {
-  pub readonly ids: List<WorkerId>,
-  pub readonly slots: Int,  // They have this many in all, which are numbered from 0 in their order.
-  first_slots: List<Int>,   // This is the number of each worker's first slot.
+// Lists how many slots each worker has, by its id.
+pub fn Cluster.slots_of_each(self) -> List<Slots> {
+  claim result.size == @workers.size
+  claim every id, slots in result { slots == @workers[id].slots }
+
+  var slots = List<Slots>()
+  for rack in @racks { slots.grow_to(rack.end, rack.slots) }
+  slots
 }
-  claim @ids.size > 0
-  claim @ids.is_sorted()
-  claim @first_slots.size == @ids.size <= @slots
+
+// The workers that may run some task. The fewer slots they have, the more restricted the task is.
+// There's one of these for each set of labels, so it mustn't hold anything for each worker.
+pub type Eligible {
+  pub readonly racks: List<Rack>,
+  pub readonly slots: Int,  // They have this many in all, which are numbered from 0 in their order.
+  first_slots: List<Int>,   // This is the number of each rack's first slot.
+}
+  claim @racks.size > 0
+  claim @first_slots.size == @racks.size <= @slots
+  claim are_in_order(@racks)
+  claim numbers_the_slots(@racks, @first_slots, @slots)
+
+spec fn numbers_the_slots(racks: [Rack], first_slots: [Int], slots: Int) -> Bool {
+  first_slots.size == racks.size
+    and (first_slots.get(0) else slots) == 0
+    and every at, rack in racks {
+      (first_slots.get(at + 1) else slots) == first_slots[at] + (rack.end - rack.start) * rack.slots
+    }
+}
+
+pub spec fn Eligible.includes(self, worker: WorkerId) -> Bool {
+  any rack in @racks { rack.has(worker) }
+}
 
 // Returns the workers that have every one of these labels, or none if no worker does.
 pub fn Cluster.eligible(self, needs: [Text]) -> Eligible? {
   claim every worker: WorkerId {
-    (result is some(found) and found.ids.has(worker))
+    (result is some(found) and found.includes(worker))
       == (0 <= worker < @workers.size
         and every label in needs { @workers[worker].labels.has(label) })
   }
 
-  // No worker is counted twice, which would make a task seem less restricted than it is.
+  // Each worker's slots are counted once, since an Eligible's racks never overlap.
   claim if result is some(found) {
-    every at in 1..found.ids.size { found.ids[at - 1] < found.ids[at] }
+    found.slots == found.racks.sum(rack => (rack.end - rack.start) * rack.slots)
+      and every rack in found.racks { has_its_slots(rack, @workers) }
   }
 
-  claim if result is some(found) {
-    found.slots == found.ids.sum(worker => @workers[worker].slots)
+  racks = @positions_with(needs).map(at => @racks[at])
+  if racks.is_empty() { return none }
+  Eligible(racks)
+}
+
+// Finds the racks that have every one of these labels.
+fn Cluster.positions_with(self, needs: [Text]) -> List<Int> {
+  claim every at: Int {
+    result.has(at)
+      == (0 <= at < @racks.size and every label in needs { is_listed(@by_label, label, at) })
   }
 
-  // Only the workers that have the rarest of the labels are looked at.
-  candidates = match needs.min_by(label => @by_label.get(label)?.size else 0) {
-    some(rarest) => (try @by_label.get(rarest)).keys().sorted()
-    none => ids_in(0, @workers.size)
+  claim every later in 0..result.size {
+    every earlier in 0..later { result[earlier] < result[later] }
   }
 
-  ids = candidates.filter(worker => needs.all(label => is_listed(@by_label, label, worker)))
-  if ids.is_empty() { return none }
+  // Only the racks that have the rarest of the labels are looked at.
+  rarest =
+    needs.min_by(label => @by_label.get(label)?.size else 0) else return numbers_below(@racks.size)
+  candidates = @by_label.get(rarest) else return []
+  candidates.keys().sorted().filter(at => needs.all(label => is_listed(@by_label, label, at)))
+}
+
+fn Eligible.new(take racks: List<Rack>) -> Eligible {
+  proved require racks.size > 0 and are_in_order(racks)
+  claim result.racks == racks
+  claim result.slots == racks.sum(rack => (rack.end - rack.start) * rack.slots)
 
   var slots = 0, first_slots = List<Int>()
-  for worker in ids {
+  first_slots.reserve(racks.size)
+  for rack in racks {
     first_slots.push(slots)
-    slots += @workers[worker].slots
+    slots += (rack.end - rack.start) * rack.slots
   }
 
-  Eligible { ids, slots, first_slots }
+  Eligible { racks, slots, first_slots }
 }
 
 pub fn Eligible.has(self, worker: WorkerId) -> Bool {
-  claim result == @ids.has(worker)
+  claim result == @includes(worker)
 
-  @ids.get(@ids.partition_point(id => id < worker)) == worker
+  @racks.get(@racks.partition_point(rack => rack.end <= worker)) is some(rack) and rack.has(worker)
 }
 
 pub fn Eligible.owner_of(self, slot: Int) -> WorkerId {
   require 0 <= slot < @slots
-  claim @ids.has(result)
+  claim @includes(result)
 
-  if @slots == @ids.size { return @ids[slot] }  // With one slot each, there's no need to search.
-  @ids[@first_slots.partition_point(first => first <= slot) - 1]
+  // With one slot in each rack, there's no need to search.
+  if @slots == @racks.size { return @racks[slot].start }
+  at = @first_slots.partition_point(first => first <= slot) - 1
+  @racks[at].start + (slot - @first_slots[at]) / @racks[at].slots
 }
 
 // Picks `count` slots at random, and only repeats one once all of them have been picked. Returns
 // their workers.
 pub fn Eligible.sample(self, count: Size, edit rng: random.Rng) -> List<WorkerId> {
   claim result.size == count
-  claim every worker in result { @ids.has(worker) }
+  claim every worker in result { @includes(worker) }
 
   var picked = List<WorkerId>()
   while picked.size < count {

@@ -1,5 +1,5 @@
 import random
-import ./samples { Few, Kind }
+import ./samples { Few, Kind, ids_of }
 
 fn mixed() -> Cluster {
   kinds: List<Labels> = [[], ["gpu"], ["ssd"], ["ssd", "gpu"]]
@@ -9,9 +9,9 @@ fn mixed() -> Cluster {
 }
 
 test "a worker is eligible if it has every label that's needed" {
-  expect mixed().eligible([])?.ids == [0, 1, 2, 3]
-  expect mixed().eligible(["gpu"])?.ids == [1, 3]
-  expect mixed().eligible(["gpu", "ssd"])?.ids == [3]
+  expect mixed().eligible([]).map(ids_of) == [0, 1, 2, 3]
+  expect mixed().eligible(["gpu"]).map(ids_of) == [1, 3]
+  expect mixed().eligible(["gpu", "ssd"]).map(ids_of) == [3]
   expect mixed().eligible(["gpu", "tape"]) is none
   expect Cluster().eligible([]) is none
 }
@@ -63,7 +63,7 @@ test "a single draw is even over the eligible slots" {
 test "numbers are drawn just as from a list of them" (seed: u8, a: u8, b: u8) {
   (count, limit) = (Int(min(a, b)), Int(max(a, b)))
   var rng = random.new(seed), other = random.new(seed)
-  expect draw_different(count, limit, edit rng) == other.sample(ids_in(0, limit), count)
+  expect draw_different(count, limit, edit rng) == other.sample(numbers_below(limit), count)
   expect rng.next() == other.next()
 }
 

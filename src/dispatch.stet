@@ -30,7 +30,7 @@ pub type Dispatch {
       and placeholder.job == @job
       and placeholder.number < @placed
       and opening.pool < @ledger.pools.size
-      and @ledger.pools[opening.pool].group.workers.ids.has(placeholder.worker)
+      and @ledger.pools[opening.pool].group.workers.includes(placeholder.worker)
   }
 
 // Every waiting task has its share of open placeholders, and none is open once no task is waiting.

@@ -55,9 +55,8 @@ pub fn Simulation.new(take workload: Frozen<Workload>, conditions: Conditions) -
 
   var network = conditions.network<Event>()
   for id, job in workload.jobs { network.schedule(job.arrival, :arrival(id)) }
-  workers = workload.cluster.workers.map(
-    machine => Worker(conditions.timing(), machine.slots, conditions.queue)
-  )
+  workers = workload.cluster.slots_of_each()
+    .map(slots => Worker(conditions.timing(), slots, conditions.queue))
   Simulation { score: Score(workload), workload, conditions, workers, network }
 }
 

@@ -64,7 +64,7 @@ pub type Ledger {
     if answer is :task(entry) {
       entry.pool < @pools.size
         and entry.at < @pools[entry.pool].holders.size
-        and @pools[entry.pool].group.workers.ids.has(placeholder.worker)
+        and @pools[entry.pool].group.workers.includes(placeholder.worker)
     }
   }
 
@@ -105,14 +105,14 @@ pub spec fn Ledger.holder(self, entry: Entry) -> Placeholder? {
 }
 
 pub spec fn has_task_for(pool: Pool, worker: WorkerId) -> Bool {
-  pool.group.workers.ids.has(worker) and any holder in pool.holders { holder is none }
+  pool.group.workers.includes(worker) and any holder in pool.holders { holder is none }
 }
 
 pub spec fn is_best_answer(pools: [Pool], worker: WorkerId, answer: Answer) -> Bool {
   match answer {
     :nothing => every pool in pools { not has_task_for(pool, worker) }
     :task(entry) => pools.get(entry.pool) is some(chosen)
-      and chosen.group.workers.ids.has(worker)
+      and chosen.group.workers.includes(worker)
       and entry.at < chosen.holders.size
       and chosen.holders[entry.at] is none
       and (every earlier in 0..entry.at { chosen.holders[earlier] is not none })

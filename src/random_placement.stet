@@ -76,7 +76,7 @@ pub fn Simulation.new(take workload: Frozen<Workload>, conditions: Conditions) -
 
   var network = conditions.network<Event>()
   for id, job in workload.jobs { network.schedule(job.arrival, :arrival(id)) }
-  workers = workload.cluster.workers.map(machine => Worker { slots: machine.slots })
+  workers = workload.cluster.slots_of_each().map(slots => Worker { slots })
   Simulation { score: Score(workload), workload, conditions, workers, network }
 }
 

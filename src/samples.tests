@@ -1,4 +1,5 @@
 // Workloads and conditions that several modules' tests share.
+import ./cluster { Eligible, WorkerId }
 import ./experiment { Conditions }
 import ./network { Faults }
 
@@ -8,6 +9,10 @@ pub const exact = Conditions {
   probes: 2,
   wait: 10ms,
   seed: 1,
+}
+
+pub fn ids_of(eligible: Eligible) -> List<WorkerId> {
+  eligible.racks.flat_map(rack => List.filled_by(rack.end - rack.start, at => rack.start + at))
 }
 
 const max_tasks_with_limit = 30

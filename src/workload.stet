@@ -131,7 +131,7 @@ fn Parser.add_silence(edit self, scheduler: Str, start: Duration, end: Duration?
 
 fn Parser.workers_with(edit self, needs: Labels) -> Frozen<Eligible> {
   if @eligible.get(needs) is some(known) { return known }
-  if @workload.cluster.workers.is_empty() {
+  if @workload.cluster.size == 0 {
     fail Invalid { message: "there are no workers before this job" }
   }
 

@@ -1,4 +1,4 @@
-import ./samples { Kind, Sample }
+import ./samples { Kind, Sample, ids_of }
 
 const sample = """
   # Three plain workers, and one with a GPU.
@@ -19,7 +19,7 @@ const sample = """
 test "a job's tasks are numbered in order, and grouped by what they need" {
   job = parse(sample).jobs[0]
   expect job.name == "first" and job.task_count() == 5
-  expect job.groups.map(group => group.workers.ids) == [[0, 1, 2, 3], [3]]
+  expect job.groups.map(group => ids_of(group.workers)) == [[0, 1, 2, 3], [3]]
   expect job.groups[0].tasks.map(task => (task.number, task.duration))
     == [(0, 100ms), (1, 100ms), (3, 50us)]
   expect job.groups[1].tasks.map(task => (task.number, task.duration)) == [(2, 1.5s), (4, 1s)]
@@ -45,7 +45,7 @@ test "each task is read once, into the group of workers that have its labels" (g
     for at, kind in tasks.keys() {
       suited =
         List.filled_by(workers.size, worker => worker).filter(worker => workers[worker].meets(kind))
-      expect job.groups[at].workers.ids == suited
+      expect ids_of(job.groups[at].workers) == suited
     }
   }
 }
@@ -118,8 +118,8 @@ test "a mistake is reported with its line" {
 
 test "a worker has from 1 to 1024 slots, and one if its line doesn't say" {
   work = parse("workers 2x8 gpu\nworkers 1\nworkers 1x1\nworkers 1x1024\njob a at 0s 1s:gpu")
-  expect work.cluster.workers.map(worker => worker.slots) == [8, 8, 1, 1, 1024]
-  expect work.jobs[0].groups[0].workers.ids == [0, 1]
+  expect work.cluster.slots_of_each() == [8, 8, 1, 1, 1024]
+  expect ids_of(work.jobs[0].groups[0].workers) == [0, 1]
   for slots in ["0", "", "3x4", "1025", "-1", "+2", "1.5", "99999999999999999999"] {
     expect complaint_about("workers 2x{slots}")
       == "line 3: '{slots}' isn't a number of slots from 1 to 1024"
