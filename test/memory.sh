@@ -98,4 +98,17 @@ for seed in 1 2 3 4 5 6; do
   expect_under "varied labels, seed $seed" $((alike + extra + 10))
 done
 
+awk 'BEGIN {
+  print "workers 200"
+  for (job = 0; job < 4000; job++) printf "job j%d at %dus 10x100ms\n", job, job * 4750
+}' > jobs
+measure 0 --queue 1
+expect_under 'short queues at 105% load' 1000
+expect_output 'short queues at 105% load' '4212864325 280494'
+
+printf 'workers 1\njob a at 0s 4x1h\n' > jobs
+measure 0 --queue 1
+expect_under 'a worker that stays full for hours' 1000
+expect_output 'a worker that stays full for hours' '920545752 566'
+
 exit $status
