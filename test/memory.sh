@@ -111,4 +111,34 @@ measure 0 --queue 1
 expect_under 'a worker that stays full for hours' 1000
 expect_output 'a worker that stays full for hours' '920545752 566'
 
+# Takes a seed, and prints far more work than its workers can queue.
+drawn_overload() {
+  awk -v seed="$1" '
+    function below(n) { return int(rand() * n) }
+    BEGIN {
+      srand(seed)
+      printf "schedulers %d\n", 1 + below(4)
+      printf "workers %dx%d\nworkers %d gpu\n", 1 + below(10), 1 + below(3), 1 + below(10)
+      printf "silence 0 from %dms to 1s\n", below(1000)
+      for (job = below(5); job >= 0; job--) {
+        printf "job j%d at %dms %dx1h %dx1h:gpu\n", job, below(100), 100 + below(50), 1 + below(20)
+      }
+    }'
+}
+
+messages_sent() { awk '$2 == "sent" { print $3 }' out; }
+
+# While workers stay full, all nodes together keep under 10 bytes more for each placeholder that's
+# turned away. Each of those takes two messages.
+for seed in 1 2 3 4; do
+  drawn_overload $seed > jobs
+  options="--queue $((1 + seed % 2)) --loss $((seed * 5)) --duplicates $((seed * 5))"
+  measure 0 $options --until 2s
+  early_mb=$mb
+  early_sent=$(messages_sent)
+  measure 0 $options --until 10s
+  turned_away=$((($(messages_sent) - early_sent) / 2))
+  expect_under "full workers, seed $seed" $((early_mb + 3 + turned_away * 10 / 1000000))
+done
+
 exit $status
