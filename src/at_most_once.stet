@@ -37,7 +37,7 @@ pub type System {
   // since a granted task is only taken back from a worker that says it gave up,
   claim every placeholder: Placeholder {
     if ledger_of(@schedulers, placeholder) is some(book)
-        and book.answers.get(placeholder) is some(:task(entry)) {
+        and book.grants.get(placeholder) is some(entry) {
       book.holder(entry) == placeholder or @give_ups.has(placeholder)
     }
   }
@@ -66,7 +66,7 @@ spec fn ledger_of(schedulers: [Scheduler], placeholder: Placeholder) -> Ledger? 
 
 spec fn is_granted(schedulers: [Scheduler], placeholder: Placeholder, task: Task) -> Bool {
   ledger_of(schedulers, placeholder) is some(book)
-    and book.answers.get(placeholder) is some(:task(entry))
+    and book.grants.get(placeholder) is some(entry)
     and book.pools[entry.pool].group.tasks[entry.at] == task
 }
 
@@ -148,8 +148,7 @@ pub fn System.at_worker(edit self, id: WorkerId, event: worker.Event) {
   // A worker starts at most one task for an event, so the first is the only one.
   prove actions.count(action => action is :start(_, _)) <= 1
   if actions.first_where(action => action is :start(_, _)) is some(:start(placeholder, task)) {
-    answer = @schedulers[placeholder.scheduler].jobs[placeholder.job].ledger.answers[placeholder]
-    :task(entry) = answer else panic("it was granted a task")
+    entry = @schedulers[placeholder.scheduler].jobs[placeholder.job].ledger.grants[placeholder]
     @runs.push(Run { entry, task, placeholder })
   }
 }

@@ -2,7 +2,7 @@
 // and when they're replaced or canceled.
 import random { Rng }
 import ./cluster { SchedulerId }
-import ./ledger { Ledger }
+import ./ledger { Answer, Ledger }
 import ./protocol { Placeholder, ToScheduler, ToWorker }
 import ./scheduler_rules as rules
 import ./workload { Count, Group, JobId }
@@ -35,7 +35,7 @@ pub type Dispatch {
 
 // Every waiting task has its share of open placeholders, and none is open once no task is waiting.
 pub spec fn Dispatch.is_in_order(self) -> Bool {
-  (every placeholder, _ in @ledger.answers {
+  (every placeholder, _ in @ledger.grants {
     placeholder.number < @placed and not @open.has(placeholder)
   })
     and (@ledger.has_waiting() or @open.is_empty())
@@ -46,6 +46,13 @@ pub spec fn Dispatch.is_in_order(self) -> Bool {
 
 pub spec fn Dispatch.open_for(self, pool: Int) -> Int {
   @open.values().count(opening => opening.pool == pool)
+}
+
+// Says what a callback about this placeholder gets, or none if that isn't decided yet. One that was
+// closed without a task is canceled, so nothing has to be kept for it.
+pub spec fn Dispatch.answer_to(self, placeholder: Placeholder) -> Answer? {
+  if @ledger.grants.get(placeholder) is some(entry) { return :task(entry) }
+  if placeholder.number < @placed and not @open.has(placeholder) { :nothing } else { none }
 }
 
 // Starts a job, and returns the messages that leave its first placeholders.
@@ -108,7 +115,6 @@ pub fn Dispatch.handle(
       if @open.get(placeholder)?.is_confirmed != false { return [] }
 
       // Perhaps only the reply was lost, so the worker is told too.
-      @ledger.cancel(placeholder)
       [Send { placeholder, message: :cancel }] + @replace(placeholder, edit rng)
     }
   }
@@ -119,6 +125,10 @@ fn Dispatch.answer(edit self, placeholder: Placeholder, edit rng: Rng) -> List<S
   claim @is_in_order()
   claim rules.cancels_what_it_closes(old self, self, placeholder, :message(:callback), result)
   claim rules.only_workers_confirm(old self, self, placeholder, :message(:callback))
+
+  if not @open.has(placeholder) and not @ledger.grants.has(placeholder) {
+    return [Send { placeholder, message: :cancel }]
+  }
 
   answer = @ledger.answer(placeholder)
   message: ToWorker = match answer {
@@ -145,8 +155,7 @@ fn Dispatch.take_back(edit self, placeholder: Placeholder, edit rng: Rng) -> Lis
   claim every other, _ in old @open { other == placeholder or @open.has(other) }
   claim rules.only_workers_confirm(old self, self, placeholder, :message(:gave_up))
 
-  // A callback that this report overtook mustn't be given a task that nobody will run.
-  @ledger.cancel(placeholder)
+  // Once it's closed, a callback that this report overtook can't get a task that nobody will run.
   var sends = [Send { placeholder, message: :noted }] + @replace(placeholder, edit rng)
   if @ledger.take_back(placeholder) is some(entry) {
     sends += @place(entry.pool, @probes, edit rng)
@@ -197,7 +206,7 @@ fn Dispatch.place(edit self, pool: Size, count: Size, edit rng: Rng) -> List<Sen
 
 // A cancel isn't repeated. If it's lost, the worker calls back, and gets it as the answer.
 fn Dispatch.cancel_leftovers(edit self) -> List<Send> {
-  claim @open.is_empty() and @ledger.pools == old @ledger.pools
+  claim @open.is_empty() and identical(@ledger, old @ledger)
   claim @probes == old @probes and @placed == old @placed
   claim @scheduler == old @scheduler and @job == old @job
   claim every send in result {
@@ -205,17 +214,8 @@ fn Dispatch.cancel_leftovers(edit self) -> List<Send> {
   }
 
   claim every placeholder, _ in old @open { result.has(Send { placeholder, message: :cancel }) }
-  claim every placeholder: Placeholder {
-    @ledger.answers.get(placeholder)
-      == if (old @open).has(placeholder) {
-        (old @ledger.answers).get(placeholder) else :nothing
-      } else {
-        (old @ledger.answers).get(placeholder)
-      }
-  }
 
   leftovers = @open.keys()
   @open = Map()
-  for placeholder in leftovers { @ledger.cancel(placeholder) }
   leftovers.map(placeholder => Send { placeholder, message: :cancel })
 }

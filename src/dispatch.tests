@@ -68,3 +68,22 @@ test "a placeholder that a more restricted task takes is replaced" {
   expect number < 4
   expect bench.tell_first(number, :message(:callback)) == ["grant {number} task 2", "reserve 6"]
 }
+
+test "a canceled placeholder gets nothing, but one that has a task keeps it" {
+  var bench = Bench("2x1s")
+  expect bench.tell_first(0, :message(:callback)) == ["grant 0 task 0"]
+  closing: Event = each(:reply_due, :message(:gave_up))
+  for number in [0, 1] { _ = bench.tell_first(number, closing) }
+  expect bench.tell_first(0, :message(:callback)) == ["grant 0 task 0"]
+  expect bench.tell_first(1, :message(:callback)) == ["cancel 1"]
+}
+
+test "a placeholder that called back in vain gets nothing, even once a task for it is back" {
+  var bench = Bench("2x1s 1s:gpu")
+  [a, b, late] = bench.first.filter(placeholder => placeholder.worker != 3)
+    else panic("each plain worker has one")
+  for placeholder in [a, b] { _ = bench.tell(placeholder, :message(:callback)) }
+  expect bench.tell(late, :message(:callback)) == ["cancel {late.number}"]
+  _ = bench.tell(a, :message(:gave_up))
+  expect bench.tell(late, :message(:callback)) == ["cancel {late.number}"]
+}

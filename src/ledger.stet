@@ -57,33 +57,31 @@ pub type Answer = task(Entry) | nothing
 
 pub type Ledger {
   pub readonly pools: List<Pool>,
-  pub readonly answers: Map<Placeholder, Answer> = Map(),
+  pub readonly grants: Map<Placeholder, Entry> = Map(),
 }
   // A task only goes to a worker that meets its constraints.
-  claim every placeholder, answer in @answers {
-    if answer is :task(entry) {
-      entry.pool < @pools.size
-        and entry.at < @pools[entry.pool].holders.size
-        and @pools[entry.pool].group.workers.includes(placeholder.worker)
-    }
+  claim every placeholder, entry in @grants {
+    entry.pool < @pools.size
+      and entry.at < @pools[entry.pool].holders.size
+      and @pools[entry.pool].group.workers.includes(placeholder.worker)
   }
 
-  // A placeholder only holds the task that it was answered with.
+  // A placeholder only holds the task that it was granted.
   claim every entry: Entry {
-    if @holder(entry) is some(placeholder) { @answers.get(placeholder) == :task(entry) }
+    if @holder(entry) is some(placeholder) { @grants.get(placeholder) == entry }
   }
 
-  // A placeholder's answer never changes, and nor do the tasks.
+  // A placeholder's grant never changes, and nor do the tasks.
   claim every method {
     @pools.size == old @pools.size
       and every at, pool in @pools { pool.group == (old @pools)[at].group }
   }
   claim every method {
-    every placeholder, answer in old @answers { @answers.get(placeholder) == answer }
+    every placeholder, entry in old @grants { @grants.get(placeholder) == entry }
   }
 
 pub fn Ledger.new(groups: [Group]) -> Ledger {
-  claim result.answers.is_empty() and result.pools.size == groups.size
+  claim result.grants.is_empty() and result.pools.size == groups.size
   claim every at, pool in result.pools {
     pool.group == groups[at] and pool.waiting_count() == groups[at].tasks.size
   }
@@ -150,56 +148,44 @@ fn most_restricted(pools: [Pool], worker: WorkerId) -> Size? {
   best
 }
 
-// Answers a callback.
+// Answers a callback about a placeholder that hasn't been canceled.
 pub fn Ledger.answer(edit self, placeholder: Placeholder) -> Answer {
-  claim @answers.get(placeholder) == result
+  claim @grants.get(placeholder) == if result is :task(entry) { entry } else { none }
 
-  // A repeated callback gets the same answer, and uses nothing up.
-  claim if (old @answers).get(placeholder) is some(earlier) {
-    result == earlier and identical(self, old self)
+  // A repeated callback gets the same task, and uses nothing up.
+  claim if (old @grants).get(placeholder) is some(earlier) {
+    result == :task(earlier) and identical(self, old self)
   }
 
   // A first callback gets the most restricted task that's waiting and that the worker can run.
-  claim (old @answers).has(placeholder) or is_best_answer(old @pools, placeholder.worker, result)
+  claim (old @grants).has(placeholder) or is_best_answer(old @pools, placeholder.worker, result)
 
   // The placeholder then holds that task, and no other task changes hands.
   claim every entry: Entry {
     @holder(entry)
-      == if result == :task(entry) and not (old @answers).has(placeholder) {
+      == if result == :task(entry) and not (old @grants).has(placeholder) {
         placeholder
       } else {
         (old self).holder(entry)
       }
   }
 
-  claim every other, _ in @answers { other == placeholder or (old @answers).has(other) }
+  claim every other, _ in @grants { other == placeholder or (old @grants).has(other) }
   claim every at, pool in @pools {
     pool.waiting_count()
       == (old @pools)[at].waiting_count()
-        - if result is :task(entry) and entry.pool == at and not (old @answers).has(placeholder) {
+        - if result is :task(entry) and entry.pool == at and not (old @grants).has(placeholder) {
           1
         } else {
           0
         }
   }
 
-  if @answers.get(placeholder) is some(earlier) { return earlier }
-  answer: Answer = match most_restricted(@pools, placeholder.worker) {
-    some(pool) => :task(Entry { pool, at: @pools[pool].hand_out(placeholder) })
-    none => :nothing
-  }
-
-  @answers[placeholder] = answer
-  answer
-}
-
-// Makes sure that a placeholder with no answer yet is never given a task.
-pub fn Ledger.cancel(edit self, placeholder: Placeholder) {
-  claim @answers.get(placeholder) == ((old @answers).get(placeholder) else :nothing)
-  claim every other, _ in @answers { other == placeholder or (old @answers).has(other) }
-  claim @pools == old @pools
-
-  if not @answers.has(placeholder) { @answers[placeholder] = :nothing }
+  if @grants.get(placeholder) is some(earlier) { return :task(earlier) }
+  pool = most_restricted(@pools, placeholder.worker) else return :nothing
+  entry = Entry { pool, at: @pools[pool].hand_out(placeholder) }
+  @grants[placeholder] = entry
+  :task(entry)
 }
 
 // Makes the task that this placeholder holds wait again, and says which it was. This is only safe
@@ -210,13 +196,13 @@ pub fn Ledger.take_back(edit self, placeholder: Placeholder) -> Entry? {
       and @holder(entry) == if result == entry { none } else { (old self).holder(entry) }
   }
 
-  claim identical(@answers, old @answers)
+  claim identical(@grants, old @grants)
   claim every at, pool in @pools {
     pool.waiting_count()
       == (old @pools)[at].waiting_count() + if result?.pool == at { 1 } else { 0 }
   }
 
-  :task(entry) = try @answers.get(placeholder) else return none
+  entry = try @grants.get(placeholder)
 
   // After a first report, the task may have gone to another placeholder, which has to keep it.
   if @pools[entry.pool].holders[entry.at] != placeholder { return none }

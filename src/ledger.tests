@@ -61,14 +61,6 @@ test "a worker gets nothing sooner than a task that it can't run" {
   expect ledger.ask(3, 3) == 0
 }
 
-test "a canceled placeholder gets nothing, but one that has a task keeps it" {
-  var ledger = ledger_of("2x1s")
-  expect ledger.ask(0, 0) == 0
-  ledger.cancel(at_worker(0, 0))
-  ledger.cancel(at_worker(0, 1))
-  expect ledger.ask(0, 0) == 0 and ledger.ask(0, 1) is none
-}
-
 test "a task is taken back once, however often that's asked" {
   var ledger = ledger_of("1s")
   expect ledger.ask(0, 0) == 0

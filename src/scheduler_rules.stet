@@ -10,7 +10,7 @@ import ./workload { Group }
 // A new job has all of its tasks waiting, with exactly their share of placeholders. Workers are
 // told of each of those, and of nothing else.
 pub spec fn starts(job: Dispatch, groups: [Group], sends: [Send]) -> Bool {
-  job.ledger.answers.is_empty()
+  job.ledger.grants.is_empty()
     and job.ledger.pools.size == groups.size
     and (every at, pool in job.ledger.pools {
       pool.group == groups[at]
@@ -60,7 +60,7 @@ pub spec fn keeps_the_job(was: Dispatch, now: Dispatch) -> Bool {
     and every at, pool in now.ledger.pools { pool.group == was.ledger.pools[at].group }
 }
 
-// A callback is answered from the ledger,
+// A callback is answered from the job's records,
 pub spec fn answers_a_callback(
   now: Dispatch,
   placeholder: Placeholder,
@@ -68,7 +68,7 @@ pub spec fn answers_a_callback(
   sends: [Send],
 ) -> Bool {
   if event is :message(:callback) {
-    match now.ledger.answers.get(placeholder) {
+    match now.answer_to(placeholder) {
       some(:task(entry)) => tells(sends, placeholder, :grant(now.ledger.task(entry)))
       some(:nothing) => tells(sends, placeholder, :cancel)
       none => false
@@ -78,17 +78,20 @@ pub spec fn answers_a_callback(
 
 // where an answer never changes,
 pub spec fn keeps_its_answers(was: Dispatch, now: Dispatch) -> Bool {
-  every earlier, answer in was.ledger.answers { now.ledger.answers.get(earlier) == answer }
+  every earlier: Placeholder {
+    if was.answer_to(earlier) is some(answer) { now.answer_to(earlier) == answer }
+  }
 }
 
 // and no worker is ever told anything else.
 pub spec fn only_sends_its_answers(now: Dispatch, sends: [Send]) -> Bool {
   every send in sends {
     match send.message {
-      :grant(task) => now.ledger.answers.get(send.placeholder) is some(:task(entry))
-        and task == now.ledger.task(entry)
-      :cancel => now.ledger.answers.get(send.placeholder) == :nothing
-      :reserve | :noted => true
+      :grant(task) =>
+        now.answer_to(send.placeholder) is some(:task(entry)) and task == now.ledger.task(entry)
+      :cancel => now.answer_to(send.placeholder) == :nothing
+      :reserve => now.open.has(send.placeholder)
+      :noted => true
     }
   }
 }
@@ -100,8 +103,8 @@ pub spec fn gives_the_best_task_once(
   placeholder: Placeholder,
   event: Event,
 ) -> Bool {
-  if event is :message(:callback) and now.ledger.answers.get(placeholder) is some(answer) {
-    if was.ledger.answers.has(placeholder) {
+  if event is :message(:callback) and now.answer_to(placeholder) is some(answer) {
+    if was.answer_to(placeholder) is not none {
       now.ledger.pools == was.ledger.pools
     } else {
       is_best_answer(was.ledger.pools, placeholder.worker, answer)
@@ -125,19 +128,15 @@ pub spec fn only_gives_to_the_caller(
   })
     and every entry: Entry {
       if was.ledger.holder(entry) is none and now.ledger.holder(entry) is some(holder) {
-        holder == placeholder
-          and event is :message(:callback)
-          and not was.ledger.answers.has(holder)
+        holder == placeholder and event is :message(:callback) and was.answer_to(holder) is none
       }
     }
 }
 
 // The placeholder that's first granted a task holds it,
 pub spec fn records_each_holder(was: Dispatch, now: Dispatch) -> Bool {
-  every other, answer in now.ledger.answers {
-    if answer is :task(entry) and not was.ledger.answers.has(other) {
-      now.ledger.holder(entry) == other
-    }
+  every other, entry in now.ledger.grants {
+    was.ledger.grants.has(other) or now.ledger.holder(entry) == other
   }
 }
 
@@ -203,7 +202,7 @@ pub spec fn cancels_what_it_closes(
     now.open.has(other)
       or tells(sends, other, :cancel)
       or (other == placeholder
-        and (event is :message(:gave_up) or now.ledger.answers.get(other) is some(:task(_))))
+        and (event is :message(:gave_up) or now.answer_to(other) is some(:task(_))))
   }
 }
 
@@ -214,8 +213,8 @@ pub spec fn only_cancels_for_a_reason(
   placeholder: Placeholder,
   event: Event,
 ) -> Bool {
-  every other, answer in now.ledger.answers {
-    if answer is :nothing and not was.ledger.answers.has(other) and now.ledger.has_waiting() {
+  every other, _ in was.open {
+    if now.answer_to(other) == :nothing and now.ledger.has_waiting() {
       other == placeholder and match event {
         :message(:callback) | :message(:gave_up) => true
         :message(:queued) => false
