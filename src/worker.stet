@@ -1,5 +1,6 @@
 // The rules that a worker follows. It takes one event at a time, and returns what to do about it.
 import ./cluster { SchedulerId, Slots }
+import ./placeholder_set { PlaceholderSet }
 import ./protocol { Placeholder, Timing, ToScheduler, ToWorker }
 import ./room { Room }
 import ./unreported { Unreported }
@@ -23,8 +24,8 @@ pub type Action =
   | start(Placeholder, Task)
   | turn_away(Placeholder)  // Nothing is sent. This only says what happened, for the trace.
 
-// How far a placeholder has come. The last three are final, and are remembered so that a late copy
-// of a message can't bring it back.
+// How far an accepted placeholder has come. The last three are final, and are remembered so that a
+// late copy of a message can't bring it back.
 pub type Stage = queued | called | started | canceled | given_up
 
 pub type Worker {
@@ -36,6 +37,10 @@ pub type Worker {
   pub readonly awaited: Map<Placeholder, Int> = Map(),
   calls: Int = 0,
 
+  // These were canceled without ever being accepted, so they have no stage. They're kept in case a
+  // late `reserve` follows, and a worker that stays full can have millions.
+  pub readonly canceled_early: PlaceholderSet = PlaceholderSet(),
+
   pub readonly stages: Map<Placeholder, Stage> = Map(),
   pub readonly queue: Queue = Queue(),  // A canceled placeholder stays here until it's reached.
   pub readonly unreported: Map<SchedulerId, Unreported> = Map(),
@@ -43,6 +48,7 @@ pub type Worker {
 }
   claim @running + @awaited.size <= @slots
 
+  claim every placeholder, _ in @stages { not @canceled_early.includes(placeholder) }
   claim every placeholder, _ in @awaited { @stages.get(placeholder) == :called }
   claim every scheduler, given_up in @unreported {
     not given_up.unanswered.is_empty() and every placeholder in given_up.unanswered {
@@ -97,10 +103,16 @@ pub spec fn Worker.in_the_way_of(self, scheduler: SchedulerId) -> Int {
   })
 }
 
+fn Worker.knows(self, placeholder: Placeholder) -> Bool {
+  claim result == (@stages.has(placeholder) or @canceled_early.includes(placeholder))
+
+  @stages.has(placeholder) or @canceled_early.has(placeholder)
+}
+
 // Says whether an event brings a new placeholder to a worker that's full.
 pub spec fn Worker.turns_away(self, event: Event) -> Bool {
   event is :message(placeholder, :reserve)
-    and not @stages.has(placeholder)
+    and not @knows(placeholder)
     and @limit() is some(limit)
     and @in_the_way_of(placeholder.scheduler) >= limit * @slots
 }
@@ -244,6 +256,13 @@ pub fn Worker.handle(edit self, event: Event) -> List<Action> {
     (old @stages).has(placeholder) or (event is :message(about, _) and about == placeholder)
   }
 
+  // A cancel for one that it hasn't accepted is remembered for good, and so it's never queued.
+  claim every placeholder: Placeholder {
+    @canceled_early.includes(placeholder)
+      == ((old @canceled_early).includes(placeholder)
+        or (event == :message(placeholder, :cancel) and not (old @stages).has(placeholder)))
+  }
+
   // A placeholder only moves forward, and only for a reason. One that's canceled is never waited
   // for.
   claim every placeholder, stage in @stages {
@@ -259,16 +278,17 @@ pub fn Worker.handle(edit self, event: Event) -> List<Action> {
 
   claim every placeholder, _ in old @stages { @stages.has(placeholder) }
   claim if event is :message(placeholder, :reserve) and not (old self).turns_away(event) {
-    @stages.has(placeholder) and result.has(:send(placeholder, :queued))
+    @knows(placeholder) and result.has(:send(placeholder, :queued))
   }
 
   claim if event is :message(placeholder, :cancel) {
     @stages.get(placeholder) is some(:started | :canceled | :given_up)
+      or @canceled_early.includes(placeholder)
   }
 
   if event is :message(placeholder, :reserve)
       and @is_full_for(placeholder.scheduler)
-      and not @stages.has(placeholder) {
+      and not @knows(placeholder) {
     return [:turn_away(placeholder)]
   }
 
@@ -327,7 +347,7 @@ fn Worker.settle(edit self, placeholder: Placeholder) {
 fn Worker.receive(edit self, placeholder: Placeholder, message: ToWorker) -> List<Action> {
   match message {
     :reserve => {
-      if not @stages.has(placeholder) {
+      if not @knows(placeholder) {
         @queue.push(placeholder)
         @stages[placeholder] = :queued
         if edit @room is some(room) { room.enter(placeholder.scheduler) }
@@ -342,13 +362,17 @@ fn Worker.receive(edit self, placeholder: Placeholder, message: ToWorker) -> Lis
       [:start(placeholder, task)]
     }
     :cancel => {
-      @awaited.swap_remove(placeholder)
-      if edit @room is some(room) and @stages.get(placeholder) == :queued {
-        room.leave(placeholder.scheduler)
-      }
-
-      if @stages.get(placeholder) is not some(:started | :given_up) {
-        @stages[placeholder] = :canceled
+      match @stages.get(placeholder) {
+        none => @canceled_early.add(placeholder)
+        some(:queued) => {
+          @stages[placeholder] = :canceled
+          if edit @room is some(room) { room.leave(placeholder.scheduler) }
+        }
+        some(:called) => {
+          @stages[placeholder] = :canceled
+          @awaited.swap_remove(placeholder)
+        }
+        some(:started | :canceled | :given_up) => {}
       }
 
       []
@@ -366,6 +390,11 @@ fn Worker.remind(self, scheduler: SchedulerId) -> List<Action> {
 }
 
 fn Worker.ring(edit self, alarm: Alarm) -> List<Action> {
+  claim identical(@canceled_early, old @canceled_early)
+  claim every placeholder: Placeholder {
+    @stages.has(placeholder) == (old @stages).has(placeholder)
+  }
+
   match alarm {
     :call_again(placeholder) => {
       if @awaited.has(placeholder) { call_back(placeholder, @timing) } else { [] }
@@ -384,7 +413,7 @@ fn Worker.ring(edit self, alarm: Alarm) -> List<Action> {
 fn Worker.give_up_on(edit self, scheduler: SchedulerId) -> List<Action> {
   proved require any placeholder, _ in @awaited { placeholder.scheduler == scheduler }
   claim @timing == old @timing and @slots == old @slots and @running == old @running
-  claim @limit() == (old self).limit()
+  claim @limit() == (old self).limit() and identical(@canceled_early, old @canceled_early)
   claim every placeholder: Placeholder {
     if (old @awaited).has(placeholder) and placeholder.scheduler == scheduler {
       @stages.get(placeholder) == :given_up
@@ -441,7 +470,7 @@ fn Worker.callbacks_to(self, scheduler: SchedulerId) -> List<Placeholder> {
 // Calls back about the next placeholder, for as long as there's one and a slot is free.
 fn Worker.fill_slots(edit self) -> List<Action> {
   claim @timing == old @timing and @slots == old @slots and @running == old @running
-  claim @limit() == (old self).limit()
+  claim @limit() == (old self).limit() and identical(@canceled_early, old @canceled_early)
   claim identical(@unreported, old @unreported)
     and only_calls_back(old @stages, @stages, result, @timing)
   claim @uses_its_slots()

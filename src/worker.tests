@@ -183,6 +183,21 @@ test "a full worker answers the placeholders that it knows, and forgets the othe
   expect worker.handle(:message(a2, :cancel)).has(:send(a3, :callback))
 }
 
+test "a late copy of a placeholder that was turned away is only served if it wasn't canceled" {
+  var worker = worker_with([a1, a2], limit: 1)
+  turned_away = List.filled_by(300, at => Placeholder { ..b, number: (300 - at) * 1024 })
+  for at, placeholder in turned_away {
+    expect not worker.accepts(placeholder)
+    if at % 3 != 0 { _ = worker.handle(:message(placeholder, :cancel)) }
+  }
+
+  for placeholder in [a1, a2] { _ = worker.handle(:message(placeholder, :cancel)) }
+  for at, placeholder in turned_away {
+    expect worker.accepts(placeholder) and worker.is_idle() == (at % 3 != 0)
+    _ = worker.handle(:message(placeholder, :cancel))
+  }
+}
+
 test "a cancel makes room once, and only if its placeholder was waiting its turn" {
   var worker = worker_with([a1, a2, a3], limit: 2)
   _ = worker.handle(:message(a1, :grant(task)))
