@@ -854,3 +854,34 @@ test "a limit that's never reached changes nothing" with scenarios {
     expect run_command("photos --trace --queue 4294967295") == run_command("photos --trace")
   })
 }
+
+test "a # inside a word is refused" with scenarios {
+  with_tool(() => {
+    for line in ["job a at 0s 10ms:c# 5x1s\n", "workers 1 c# gpu\njob a at 0s 10ms:c# 5x1s\n"] {
+      expect run_command("", input: "workers 1 c\n{line}")
+        == refusal(1, "line 2: a comment needs a space before its #")
+    }
+  })
+}
+
+test "a comment may start a line or follow a tab, and x8 is a label" with scenarios {
+  input = "#for c# jobs\nworkers 1 x8\t#one slot\njob a at 0s 2x10ms:x8 # not 5x1s:c#\n"
+  expected = """
+    job  tasks  arrival ms  longest task ms  late binding ms  random ms
+    a        2       0.000           10.000           25.000     21.000
+
+                        late binding  random
+    jobs finished             1 of 1  1 of 1
+    mean ms                   25.000  21.000
+    median ms                 25.000  21.000
+    95th percentile ms        25.000  21.000
+    slowest ms                25.000  21.000
+    messages sent                  8       4
+    messages lost                  0       0
+    messages repeated              0       0
+
+    """
+  with_tool(() => {
+    expect run_command("{exact} --probes 1", input) == CommandResult { stdout: expected }
+  })
+}
