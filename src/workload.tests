@@ -141,3 +141,29 @@ test "damaged input is read or refused, and never causes a panic" (position: u16
   if byte is some(other) { input[at] = other } else { input.truncate(at) }
   _ = complaint(input.utf8_lossy())
 }
+
+table Piece      | text: Str {
+  task           | " 1s:c"
+  letter         | "é"
+  hash           | "#"
+  space          | " "
+  tab            | "\t"
+  form_feed      | "\u{c}"
+  no_break_space | "\u{a0}"
+}
+
+// Only whole words can be left out, from one that begins with a #.
+test "a comment never takes part of a word" (pieces: List<Piece>) {
+  line = "job a at 0s 1s:c" + pieces.map(piece => piece.text).join("")
+  words = line.words().list()
+  first = words.find_where(word => word.has('#')) else return
+  written = "workers 1 c\n{line}"
+  meant = "workers 1 c\n{words[..first].join(" ")}"
+  if not words[first].starts_with("#") {
+    expect complaint(written) == "line 2: a comment needs a space before its #"
+    return
+  }
+
+  expect complaint(written) == complaint(meant)
+  if complaint(meant) == "accepted" { expect parse(written).jobs == parse(meant).jobs }
+}
