@@ -37,5 +37,6 @@
 - Workers never fail.
 - No workload is refused for its total size, and the slow cases that README.md lists may stay slow. Slots make a run about as long as that many one-slot workers would, except in those cases.
 - A task that no single worker can run is refused when the workload is read, and so are two jobs with the same name.
+- The white space before a comment is what separates words: a space, a tab, a carriage return or a form feed. A no-break space is part of a word.
 - Times are rounded down to a microsecond. A run fails if anything, even an alarm that's no longer needed, falls past the clock's end at about 36,000 years. A count is at most 4,294,967,295.
 - The summary's times only cover the jobs that finished both ways. A median or a percentile is the nearest rank, so it's always some job's time.

@@ -65,6 +65,8 @@ A million tasks take about 10 seconds and 600 MB, whether on 64,000 one-slot wor
 
 Schedulers and workers come first. Jobs can be in any order.
 
+A comment begins with a `#` at the start of a line or after white space, and may hold anything. A line whose first `#` is anywhere else is refused.
+
 ## Slots
 A worker has from 1 to 1024 slots, and runs a task in each. They share its one queue and its one number. Both columns sample slots, so a bigger machine gets more work, and a task is more restricted when fewer slots can run it.
 

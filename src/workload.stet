@@ -45,8 +45,7 @@ type Parser {
 pub fn parse(text: Str) -> Workload {
   var parser = Parser {}
   for index, line in text.lines() {
-    (before_comment, _) = line.cut('#')
-    parser.read_line(before_comment.words().list()) catch problem {
+    parser.read_line(without_comment(line).words().list()) catch problem {
       fail Invalid { message: "line {index + 1}: {problem.message}" }
     }
   }
@@ -54,6 +53,15 @@ pub fn parse(text: Str) -> Workload {
   if parser.workload.jobs.is_empty() { fail Invalid { message: "there are no jobs" } }
   for id, written in parser.silences { parser.workload.silences[id] = Silences(written) }
   parser.workload
+}
+
+fn without_comment(line: Str) -> Str {
+  (before, some(_)) = line.cut('#') else return line
+  if before.bytes.last() is some(last) and not last.is_space() {
+    fail Invalid { message: "a comment needs a space before its #" }
+  }
+
+  before
 }
 
 fn Parser.read_line(edit self, words: [Str]) {
