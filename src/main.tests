@@ -885,3 +885,44 @@ test "a comment may start a line or follow a tab, and x8 is a label" with scenar
     expect run_command("{exact} --probes 1", input) == CommandResult { stdout: expected }
   })
 }
+
+const too_many_workers = "the run is too large: it has more than 100,000,000 workers"
+
+const too_many_tasks =
+  "the run is too large: its tasks times --probes come to more than 100,000,000"
+
+test "a run that's too large is refused" with scenarios {
+  with_tool(() => {
+    input = "workers 1\njob a at 1s 2x1ms\njob b at 1s 1ms 2ms\n"
+    expect run_command("--probes 25000001 --until 1ms", input)
+      == refusal(1, "line 3: {too_many_tasks}")
+    expect run_command("--probes 4294967295", input: "workers 2\njob a at 0s 17000000x1ms\n")
+      == refusal(1, "line 2: {too_many_tasks}")
+    expect run_command("", input: "workers 2\njob a at 0s 4294967295x1ms\n")
+      == refusal(1, "line 2: {too_many_tasks}")
+    for count in [99_999_999, 4_294_967_295] {
+      expect run_command("", input: "workers 2\nworkers {count}\njob a at 0s 1ms\n")
+        == refusal(1, "line 2: {too_many_workers}")
+    }
+  })
+}
+
+test "a run that's exactly at the limit is allowed" with scenarios {
+  input = "workers 1\njob a at 1s 2x1ms\njob b at 1s 1ms 2ms\n"
+  expected = """
+    job  tasks  arrival ms  longest task ms  late binding ms   random ms
+    a        2    1000.000            1.000       unfinished  unfinished
+    b        2    1000.000            2.000       unfinished  unfinished
+
+                       late binding  random
+    jobs finished            0 of 2  0 of 2
+    messages sent                 0       0
+    messages lost                 0       0
+    messages repeated             0       0
+
+    """
+  with_tool(() => {
+    expect run_command("{exact} --probes 25000000 --until 1ms", input)
+      == CommandResult { stdout: expected }
+  })
+}
