@@ -1,5 +1,6 @@
 // These tests run the real main on a simulated machine.
 import server/scenarios { CommandResult, run_command, start_command }
+import ./samples { Few }
 
 const photos: [u8] = embed "../examples/photos.jobs"
 const slots: [u8] = embed "../examples/slots.jobs"
@@ -924,5 +925,56 @@ test "a run that's exactly at the limit is allowed" with scenarios {
   with_tool(() => {
     expect run_command("{exact} --probes 25000000 --until 1ms", input)
       == CommandResult { stdout: expected }
+  })
+}
+
+type Margin = Int where -2 <= it <= 2
+
+// Returns the number of the first line at which the lines' sizes add up to more than the limit.
+fn first_past_limit(sizes: [Int]) -> Int? {
+  for line in 1..=sizes.size {
+    if sizes[..line].sum() > 100_000_000 { return line }
+  }
+
+  none
+}
+
+// With no jobs, a cluster that's allowed isn't run.
+test "the first line with too many workers in all is refused, whatever their slots" (
+  lines: List<(Few, Few)>,
+  spare: u8,
+  margin: Margin,
+) with scenarios {
+  counts = lines.map(((count, _)) => Int(count))
+  first = 100_000_000 - counts.first_items(spare).sum() + margin
+  input =
+    "workers {first}x1024\n" + lines.map(((count, width)) => "workers {count}x{width}\n").join("")
+  message = match first_past_limit([first] + counts) {
+    some(line) => "line {line}: {too_many_workers}"
+    none => "there are no jobs"
+  }
+
+  with_tool(() => { expect run_command("", input) == refusal(1, message) })
+}
+
+test "the first line with too many tasks in all is refused, though no job is reached" (
+  first: (Few, Few),
+  rest: List<(Few, Few)>,
+  spare: u8,
+  margin: Margin,
+) with scenarios {
+  var input = "workers 1x8 gpu\n", tasks = List<Int>()
+  for id, (plain, gpu) in [first] + rest {
+    input += "job j{id} at 1s {plain}x1ms 2ms {gpu}x1ms:gpu\n"
+    tasks.push(plain + 1 + gpu)
+  }
+
+  probes = 100_000_000 / tasks.first_items(1 + Int(spare)).sum() + margin
+  with_tool(() => {
+    result = run_command("--probes {probes} --until 0s", input)
+    match first_past_limit([0] + tasks.map(count => count * probes)) {
+      some(line) => { expect result == refusal(1, "line {line}: {too_many_tasks}") }
+      none => { expect result.exit_code == 0 }
+    }
   })
 }

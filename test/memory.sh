@@ -141,4 +141,16 @@ for seed in 1 2 3 4; do
   expect_under "full workers, seed $seed" $((early_mb + 3 + turned_away * 10 / 1000000))
 done
 
+# A run that's too large is refused before anything is made for it, even for its earlier lines.
+for lines in \
+  'workers 100000000 gpu\nworkers 1' \
+  'workers 1\njob a at 1s 25000000x1ms 25000000x2ms 3ms' \
+  'workers 1\njob a at 1s 50000000x1ms\njob b at 1s 1ms'
+do
+  printf '%b\n' "$lines" > jobs
+  measure 1 --until 0s
+  grep -q 'the run is too large' err || { echo "the wrong refusal: $(cat err)"; status=1; }
+  expect_under "$(cat err)" 50
+done
+
 exit $status
