@@ -35,7 +35,8 @@
 - A silent scheduler is paused, and forgets nothing. Silences that touch or overlap count as one. Jobs that arrive meanwhile start when it's back, in the order that they arrived, and the delay counts toward their times. No other scheduler takes them over.
 - Once a scheduler is gone for good, workers' regular reports to it are left out of the run, and so aren't traced or counted.
 - Workers never fail.
-- No workload is refused for its total size, and the slow cases that README.md lists may stay slow. Slots make a run about as long as that many one-slot workers would, except in those cases.
+- A line that passes a limit on size, and has another mistake too, is refused for that mistake.
+- The slow cases that README.md lists may stay slow. Slots make a run about as long as that many one-slot workers would, except in those cases.
 - A task that no single worker can run is refused when the workload is read, and so are two jobs with the same name.
 - The white space before a comment is what separates words: a space, a tab, a carriage return or a form feed. A no-break space is part of a word.
 - Times are rounded down to a microsecond. A run fails if anything, even an alarm that's no longer needed, falls past the clock's end at about 36,000 years. A count is at most 4,294,967,295.

@@ -45,7 +45,10 @@ A job's time runs from its arrival until its last task ends. To follow every mes
 
 It exits with 1 for a bad workload, 2 for a bad option or an unreadable file, 3 if output was lost, and 141 if its reader went away. An unfinished job isn't an error.
 
-A million tasks take about 10 seconds and 600 MB, whether on 64,000 one-slot workers, 1,000 of 64 slots or 100 of 1024. Nothing limits a workload to what fits in memory, so one that's far too large crashes or is killed. These make a run slow:
+## Size, time and memory
+A workload may have up to 100,000,000 workers in all, and its tasks in all, times `--probes`, may come to 100,000,000. Slots and `--until` make no difference. A larger one is refused at the first line that passes a limit. A smaller run may still not fit in memory, and then it crashes or is killed.
+
+A million tasks take about 10 seconds and 600 MB, whether on 64,000 one-slot workers, 1,000 of 64 slots or 100 of 1024. These make a run slow:
 - **`--queue`, while every eligible worker stays full.** Each placeholder that's turned away is replaced every few simulated milliseconds, and each try takes time and memory. On one worker with `--queue 1`, a job of `1000x10ms` takes about 12 seconds and 750 MB, and one of three ten-minute tasks takes over a second.
 - **Heavy loss.** Late binding needs several messages in a row to get through, so above about 90% loss a run takes very long, unless `--until` ends it.
 - **A long silence that ends, or a long `--wait` for a silent scheduler.** Workers keep reporting each callback that they gave up, and each try is simulated. An hour's silence with 1,000 such reports takes about 12 seconds, and a week's with one takes a second.

@@ -61,13 +61,13 @@ fn Options.conditions(self) -> Conditions {
   Conditions { faults, probes: @probes, queue: @queue, wait: @wait, seed: @seed, until: @until }
 }
 
-fn read_workload(file: cli.File?) -> Workload {
+fn read_workload(file: cli.File?, probes: Count) -> Workload {
   input = io.reader_or_stdin(file?.path()).read_all() catch e {
     fail Failure { exit_code: 2, message: "{e}" }
   }
 
   text = input.utf8() else fail Failure { exit_code: 1, message: "the input isn't UTF-8" }
-  workload.parse(text.trim_prefix("\u{feff}")) catch e {
+  workload.parse(text.trim_prefix("\u{feff}"), probes) catch e {
     fail Failure { exit_code: 1, message: e.message }
   }
 }
@@ -99,7 +99,7 @@ fn run(options: Options) {
   }
 
   conditions = options.conditions()
-  work = Frozen.of(read_workload(options.file))
+  work = Frozen.of(read_workload(options.file, options.probes))
   io.with_stdout(print => {
     late = run_late_binding(work, conditions, (now, happening) => {
       if options.trace { print(timeline.line(work.jobs, now, happening)) }

@@ -887,7 +887,7 @@ test "a comment may start a line or follow a tab, and x8 is a label" with scenar
   })
 }
 
-const too_many_workers = "the run is too large: it has more than 100,000,000 workers"
+const too_many_workers = "the run is too large: its workers come to more than 100,000,000"
 
 const too_many_tasks =
   "the run is too large: its tasks times --probes come to more than 100,000,000"

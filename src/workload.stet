@@ -4,6 +4,8 @@ import ./cluster { Cluster, Eligible, Labels, Machine, SchedulerId, Slots, max_s
 import ./silence { Silence, Silences }
 
 const default_schedulers = 2
+const max_workers = 100_000_000
+const max_placeholders = 100_000_000  // This limits the tasks times `--probes`.
 
 pub type Count = Int where 1 <= it <= u32.max_value(), "must be from 1 to 4294967295"
 
@@ -35,15 +37,25 @@ pub fn Workload.silence_at(self, scheduler: SchedulerId, now: Duration) -> Silen
   (try @silences.get(scheduler)).at(now)
 }
 
+// Tasks that have yet to be added to a job's group. They differ from the first only in their
+// numbers.
+type Pending { group: Int, first: Task, count: Count }
+
 type Parser {
+  probes: Count,
   workload: Workload = Workload {},
   job_names: Set<Text> = Set(),
   silences: Map<SchedulerId, List<Silence>> = Map(),
   eligible: Map<Labels, Frozen<Eligible>> = Map(),  // Jobs with the same needs share these.
+  task_count: Int = 0,
+
+  // No task is made until the whole workload is known to be within the limits.
+  pending: List<Pending> = [],
 }
 
-pub fn parse(text: Str) -> Workload {
-  var parser = Parser {}
+// `probes` only decides how many tasks are too many.
+pub fn parse(text: Str, probes: Count = 1) -> Workload {
+  var parser = Parser { probes }
   for index, line in text.lines() {
     parser.read_line(without_comment(line).words().list()) catch problem {
       fail Invalid { message: "line {index + 1}: {problem.message}" }
@@ -52,6 +64,11 @@ pub fn parse(text: Str) -> Workload {
 
   if parser.workload.jobs.is_empty() { fail Invalid { message: "there are no jobs" } }
   for id, written in parser.silences { parser.workload.silences[id] = Silences(written) }
+  for Pending { group, first, count } in parser.pending {
+    tasks = List.filled_by(count, at => Task { ..first, number: first.number + at })
+    parser.workload.jobs[first.job].groups[group].tasks.append(tasks)
+  }
+
   parser.workload
 }
 
@@ -74,7 +91,7 @@ fn Parser.read_line(edit self, words: [Str]) {
     ["workers", amount, ..] => {
       @check_cluster_may_change()
       (count, slots) = parse_workers(amount)
-      @workload.cluster.add_workers(count, Machine { slots, labels: parse_labels(words[2..]) })
+      @add_workers(count, Machine { slots, labels: parse_labels(words[2..]) })
     }
     ["job", name, "at", arrival, "via", scheduler, ..] => {
       @add_job(name, parse_time(arrival), @parse_scheduler(scheduler), words[6..])
@@ -102,6 +119,15 @@ fn Parser.check_cluster_may_change(self) {
   }
 }
 
+fn too_large(what: Str, limit: Int) -> Invalid {
+  Invalid { message: "the run is too large: its {what} come to more than {limit.with_commas()}" }
+}
+
+fn Parser.add_workers(edit self, count: Count, machine: Machine) {
+  if @workload.cluster.size + count > max_workers { fail too_large("workers", max_workers) }
+  @workload.cluster.add_workers(count, machine)
+}
+
 fn Parser.add_job(edit self, name: Str, arrival: Duration, scheduler: SchedulerId, batches: [Str]) {
   if name.chars.any(c => c.is_unsafe_to_print()) {
     fail Invalid { message: "a job's name can't have control characters" }
@@ -117,12 +143,15 @@ fn Parser.add_job(edit self, name: Str, arrival: Duration, scheduler: SchedulerI
   var groups = Map<Labels, Group>(), next_number = 0
   for word in batches {
     batch = parse_batch(word)
-    edit group = groups.get_or_insert(batch.needs, Group { workers: @workers_with(batch.needs) })
-    group.tasks.append(List.filled_by(batch.count, at => {
-      Task { job, number: next_number + at, duration: batch.duration }
-    }))
-
+    group = groups.position_or_insert(batch.needs, Group { workers: @workers_with(batch.needs) })
+    first = Task { job, number: next_number, duration: batch.duration }
+    @pending.push(Pending { group, first, count: batch.count })
     next_number += batch.count
+  }
+
+  @task_count += next_number
+  if @task_count > max_placeholders / @probes {
+    fail too_large("tasks times --probes", max_placeholders)
   }
 
   @workload.jobs.push(Job { name, arrival, scheduler, groups: groups.values() })
