@@ -2,6 +2,7 @@
 import random
 
 pub const max_slots = 1024
+const racks_per_hint = 4
 
 pub type WorkerId = Int
 pub type SchedulerId = Int
@@ -105,11 +106,19 @@ pub type Eligible {
   pub readonly racks: List<Rack>,
   pub readonly slots: Int,  // They have this many in all, which are numbered from 0 in their order.
   first_slots: List<Int>,   // This is the number of each rack's first slot.
+
+  // The hints say which rack has slot 0, slot `stride` and so on. With many racks, a binary search
+  // for each draw would slow the whole run.
+  stride: Int,
+  hints: List<Int>,
 }
   claim @racks.size > 0
   claim @first_slots.size == @racks.size <= @slots
   claim are_in_order(@racks)
   claim numbers_the_slots(@racks, @first_slots, @slots)
+  claim @stride > 0 and every step, at in @hints {
+    @first_slots.get(at) is some(first) and first <= step * @stride
+  }
 
 spec fn numbers_the_slots(racks: [Rack], first_slots: [Int], slots: Int) -> Bool {
   first_slots.size == racks.size
@@ -172,7 +181,12 @@ fn Eligible.new(take racks: List<Rack>) -> Eligible {
     slots += (rack.end - rack.start) * rack.slots
   }
 
-  Eligible { racks, slots, first_slots }
+  stride = slots.ceil_div(racks.size) * racks_per_hint
+  hints = List.filled_by(slots.ceil_div(stride), step => {
+    first_slots.partition_point(first => first <= step * stride) - 1
+  })
+
+  Eligible { racks, slots, first_slots, stride, hints }
 }
 
 pub fn Eligible.has(self, worker: WorkerId) -> Bool {
@@ -187,7 +201,8 @@ pub fn Eligible.owner_of(self, slot: Int) -> WorkerId {
 
   // With one slot in each rack, there's no need to search.
   if @slots == @racks.size { return @racks[slot].start }
-  at = @first_slots.partition_point(first => first <= slot) - 1
+  var at = @hints[slot / @stride]
+  while @first_slots.get(at + 1) is some(next) and next <= slot { at += 1 }
   @racks[at].start + (slot - @first_slots[at]) / @racks[at].slots
 }
 
