@@ -149,6 +149,10 @@ pub fn System.at_worker(edit self, id: WorkerId, event: worker.Event) {
   prove actions.count(action => action is :start(_, _)) <= 1
   if actions.first_where(action => action is :start(_, _)) is some(:start(placeholder, task)) {
     entry = @schedulers[placeholder.scheduler].jobs[placeholder.job].ledger.grants[placeholder]
+
+    // This placeholder holds the task, and hasn't run one before.
+    prove ledger_of(@schedulers, placeholder) is some(book) and book.holder(entry) == placeholder
+    prove every run in @runs { run.placeholder != placeholder }
     @runs.push(Run { entry, task, placeholder })
   }
 }
