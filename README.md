@@ -48,11 +48,26 @@ It exits with 1 for a bad workload, 2 for a bad option or an unreadable file, 3 
 ## Size, time and memory
 A workload may have up to 100,000,000 workers in all, and its tasks in all, times `--probes`, may come to 100,000,000. Slots and `--until` make no difference. A larger one is refused at the first line that passes a limit. A smaller run may still not fit in memory, and then it crashes or is killed.
 
-A million tasks take about 10 seconds and 600 MB, whether on 64,000 one-slot workers, 1,000 of 64 slots or 100 of 1024. These make a run slow:
-- **`--queue`, while every eligible worker stays full.** Each placeholder that's turned away is replaced every few simulated milliseconds, and each try takes time and memory. On one worker with `--queue 1`, a job of `1000x10ms` takes about 12 seconds and 750 MB, and one of three ten-minute tasks takes over a second.
+Time and memory grow with the tasks. Each further set of labels costs more with more `workers` lines, but not with larger counts on them. These make a run slow:
+- **`--queue`, while every eligible worker stays full.** Each placeholder that's turned away is replaced every few simulated milliseconds. Each try takes time, and a little memory (see "Limiting queues").
 - **Heavy loss.** Late binding needs several messages in a row to get through, so above about 90% loss a run takes very long, unless `--until` ends it.
-- **A long silence that ends, or a long `--wait` for a silent scheduler.** Workers keep reporting each callback that they gave up, and each try is simulated. An hour's silence with 1,000 such reports takes about 12 seconds, and a week's with one takes a second.
-- **Many different sets of labels in one job, or many schedulers in one worker's queue.** The time grows with the square of either. With 20,000, it's 2 or 3 seconds.
+- **A long silence that ends, or a long `--wait` for a silent scheduler.** Workers keep reporting each callback that they gave up, and each try is simulated.
+- **Many different sets of labels in one job, or many schedulers in one worker's queue.** The time grows with the number of either times the number of tasks, so a million tasks can take many minutes.
+
+These figures are from one machine, with the default options unless they say otherwise. Times can easily be half or twice as long on another.
+
+| Workers | Jobs | Seconds | MB |
+|-|-|-:|-:|
+| `workers 64000` | 10,000 of `100x100ms`, one every 195us, with `schedulers 10` | 13 | 490 |
+| `workers 100x1024` | The same | 10 | 350 |
+| `workers 64000` | One of `1000000x100ms` | 25 | 1,100 |
+| 20 lines of `workers 3200`, which each lack a different one of 20 labels | 10,000 of `100ms`, one every 1ms, which each need a different five labels | 0.1 | 45 |
+| 20,000 lines of `workers 1`, each with its own label | One, with a `10ms` task for each label | 2 | 55 |
+| The same | One, with `10x10ms` for each label | 23 | 290 |
+| `workers 100` | 5,000 of `50x10ms` at 0s, with `schedulers 5000` | 28 | 410 |
+| `workers 200`, with `--queue 1` | 4,000 of `10x100ms`, one every 4750us | 31 | 170 |
+| `workers 1`, with `--queue 1` | One of `4x1h` | 7 | 40 |
+| `workers 1000` | One of `500x10ms` at 0s, with `silence 0 from 1ms to 1h` | 22 | under 20 |
 
 ## The workload
     schedulers 3                  # 2 if this is left out. They're numbered from 0.
@@ -93,6 +108,8 @@ With `--queue N`, a worker is full while it has at least N placeholders for each
 
 It sends nothing and remembers nothing, so the scheduler cancels and replaces the placeholder when its reply is due. The message isn't counted as lost. A placeholder that the worker already knows is answered, full or not. Random placement has no placeholders, so the option doesn't change it.
 
+The worker does remember the cancel that follows, for the rest of the run, so that a late copy of the placeholder stays harmless. That takes 2 bytes for each placeholder that's turned away if a few jobs keep trying a few workers, and up to about 100 if a scheduler seldom tries the same worker twice. It's about 7 in the run on `workers 200` above. The scheduler keeps nothing.
+
 While a worker is passing over a silent scheduler, that scheduler's placeholders take no room from the others, or they could block the worker for the whole silence. They're kept, so the queue may be over its limit for a while once the scheduler is back.
 
 ## What's proved
@@ -101,7 +118,7 @@ These rules are about late binding, except where they name random placement. Non
 **A scheduler** keeps these whatever it hears about its placeholders, in any order (src/scheduler_rules.stet).
 - A task is only granted in reply to a callback. A repeated callback gets the same task, and uses up no other.
 - A task is only granted to a worker on its list of eligible workers. The list for a set of labels has exactly the workers with all of those labels, and the right total of slots. Giving each task the list for its own labels is only tested.
-- A placeholder's first callback gets the most restricted of its job's waiting tasks that the worker can run, unless the placeholder was canceled or given up. A tie goes to the job's earlier set of labels, and then to the earlier task. A canceled placeholder never gets a task.
+- The first callback about a placeholder that it left gets the most restricted of that job's waiting tasks that the worker can run, unless the placeholder was canceled or given up. A tie goes to the job's earlier set of labels, and then to the earlier task. A canceled placeholder never gets a task.
 - A job starts with exactly `--probes` placeholders for each task. The scheduler always keeps at least that many open for each waiting task, sent to workers that can run it. That includes any that were lost or turned away, until it notices.
 - A placeholder that's unconfirmed when its reply is due, or that its worker gives up, is replaced if its tasks are still waiting.
 - Once none of a job's tasks is waiting, a cancel is sent for each leftover placeholder. Until then, one is only canceled if it's unconfirmed when its reply is due, if its worker gives it up, or if its worker calls back and can run none of them.
@@ -139,10 +156,11 @@ Generated runs have workers of 1 to 4 slots, up to 60% loss, repeated and reorde
 So passing each event to the right node, carrying out its actions and ringing alarms on time are tested, and not proved. So are these:
 - That schedulers sample slots evenly and independently, of each other and of the network's faults, and use every eligible slot before any again.
 - That a worker serves its placeholders in order, that the oldest report goes first and is the one that's prompted, and how long it leaves between reports.
-- Reading the options and the workload, which includes giving each task its own number.
+- Reading the options and the workload, which includes comments, the limits on size and giving each task its own number.
 - The network's faults, the rest of random placement, the report and the trace. Both examples above are tests.
 - That runs stay quick with 200,000 jobs, workers, silences or labels (test/growth.sh), with many slots (test/slots.sh), and with a long limited queue (test/large.sh).
+- That varied labels, full queues and a refusal for size take little memory (test/memory.sh, which needs GNU time).
 - That a scheduler's return from a silence doesn't flood the network with reports.
 
 ## The code
-The nodes' rules are in src/scheduler.stet (with dispatch.stet and ledger.stet, for one job) and src/worker.stet (with worker_queue.stet, room.stet and unreported.stet), and their messages are in src/protocol.stet. They use no clock or network: each takes an event and returns actions. src/late_binding.stet and src/random_placement.stet run the two experiments on src/network.stet, and src/silence.stet says when a scheduler is silent.
+The nodes' rules are in src/scheduler.stet (with dispatch.stet and ledger.stet, for one job) and src/worker.stet (with worker_queue.stet, room.stet, placeholder_set.stet and unreported.stet), and their messages are in src/protocol.stet. They use no clock or network: each takes an event and returns actions. src/late_binding.stet and src/random_placement.stet run the two experiments on src/network.stet, and src/silence.stet says when a scheduler is silent.
