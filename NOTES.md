@@ -1,7 +1,7 @@
 # Notes
 
 ## Open questions about the spec
-- **Should a silent scheduler's placeholders fill a worker's queue?** Read as written, the ticket for `--queue` says so, since they're neither canceled nor called back about. But that breaks rules 4 and 6. With `workers 1`, `job a at 0s 10ms`, `job b at 20ms 10ms`, `silence 0 from 1ms` and `--queue 1`, the idle worker would turn b away forever, and the run wouldn't end. So while a worker passes a scheduler over, its placeholders take no room from other schedulers. They still count against its own new ones, and none is dropped. The price is that a queue can be over its limit when that scheduler is back, until enough have been served or canceled.
+None.
 
 ## Rules that must always hold
 1. A repeated callback gets the same task, and never uses up a second one.

@@ -81,12 +81,14 @@ These figures are from one machine, with the default options unless they say oth
     silence 1 from 50ms to 300ms  # Scheduler 1 does nothing and hears nothing for a while,
     silence 0 from 1s             # and scheduler 0 stops for good.
 
-Schedulers and workers come first. Jobs can be in any order.
+Schedulers and workers come first. Jobs can be in any order. A job with `via` still uses up a turn. In `workers 4 x8`, `x8` is a label, as `x86` is.
 
 A comment begins with a `#` at the start of a line or after white space, and may hold anything. A line whose first `#` is anywhere else is refused.
 
 ## Slots
 A worker has from 1 to 1024 slots, and runs a task in each. They share its one queue and its one number. Both columns sample slots, so a bigger machine gets more work, and a task is more restricted when fewer slots can run it.
+
+Heavy loss makes a worker with many slots pass over healthy schedulers, since one unanswered callback is enough. A longer `--wait` helps.
 
 examples/slots.jobs has the jobs of the first example, with its twelve workers joined into `workers 3x3` and `workers 1x3 gpu`. A randomly placed task no longer waits while its machine has a free slot, so late binding wins by less:
 
@@ -110,7 +112,7 @@ It sends nothing and remembers nothing, so the scheduler cancels and replaces th
 
 The worker does remember the cancel that follows, for the rest of the run, so that a late copy of the placeholder stays harmless. That takes 2 bytes for each placeholder that's turned away if a few jobs keep trying a few workers, and up to about 100 if a scheduler seldom tries the same worker twice. It's about 7 in the run on `workers 200` above. The scheduler keeps nothing.
 
-While a worker is passing over a silent scheduler, that scheduler's placeholders take no room from the others, or they could block the worker for the whole silence. They're kept, so the queue may be over its limit for a while once the scheduler is back.
+While a worker is passing over a silent scheduler, that scheduler's placeholders take room only from its own, or they could block the worker for the whole silence. They're kept, so a queue may exceed its limit. Until the wait runs out they take room from all, and what they keep out only comes back when it's replaced.
 
 ## What's proved
 These rules are about late binding, except where they name random placement. None says that a run ends or can't panic.

@@ -978,3 +978,26 @@ test "the first line with too many tasks in all is refused, though no job is rea
     }
   })
 }
+
+test "a job with via still uses up a turn" with scenarios {
+  input = "workers 1\njob a at 0s via 0 5ms\njob b at 20ms 5ms\nsilence 1 from 15ms to 50ms\n"
+  expected = """
+    job  tasks  arrival ms  longest task ms  late binding ms  random ms
+    a        1       0.000            5.000            8.000      6.000
+    b        1      20.000            5.000           38.000     36.000
+
+                        late binding  random
+    jobs finished             2 of 2  2 of 2
+    mean ms                   23.000  21.000
+    median ms                  8.000   6.000
+    95th percentile ms        38.000  36.000
+    slowest ms                38.000  36.000
+    messages sent                  8       4
+    messages lost                  0       0
+    messages repeated              0       0
+
+    """
+  with_tool(() => {
+    expect run_command("{exact} --probes 1", input) == CommandResult { stdout: expected }
+  })
+}
