@@ -146,7 +146,18 @@ pub fn Cluster.eligible(self, needs: [Text]) -> Eligible? {
       and every rack in found.racks { has_its_slots(rack, @workers) }
   }
 
-  racks = @positions_with(needs).map(at => @racks[at])
+  positions = @positions_with(needs)
+  racks = positions.map(at => @racks[at])
+
+  // A worker with all the labels is in a rack that has them, and so that rack was found.
+  prove every at, rack in @racks {
+    every worker: WorkerId {
+      if rack.has(worker) and every label in needs { @workers[worker].labels.has(label) } {
+        positions.has(at) and racks.has(rack)
+      }
+    }
+  }
+
   if racks.is_empty() { return none }
   Eligible(racks)
 }
