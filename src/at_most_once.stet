@@ -151,6 +151,7 @@ pub fn System.at_worker(edit self, id: WorkerId, event: worker.Event) {
     entry = @schedulers[placeholder.scheduler].jobs[placeholder.job].ledger.grants[placeholder]
 
     // This placeholder holds the task, and hasn't run one before.
+    prove not @give_ups.has(placeholder)
     prove ledger_of(@schedulers, placeholder) is some(book) and book.holder(entry) == placeholder
     prove every run in @runs { run.placeholder != placeholder }
     @runs.push(Run { entry, task, placeholder })
