@@ -48,7 +48,7 @@ It exits with 1 for a bad workload, 2 for a bad option or an unreadable file, 3 
 ## Size, time and memory
 A workload may have up to 100,000,000 workers in all, and its tasks in all, times `--probes`, may come to 100,000,000. Slots and `--until` make no difference. A larger one is refused at the first line that passes a limit. A smaller run may still not fit in memory, and then it crashes or is killed.
 
-Time and memory grow with the tasks. Each further set of labels costs more with more `workers` lines, but not with larger counts on them. These make a run slow:
+Time and memory grow with the tasks, and even an idle worker takes about 400 bytes. Each further set of labels costs more with more `workers` lines, but not with larger counts on them. These make a run slow:
 - **`--queue`, while every eligible worker stays full.** Each placeholder that's turned away is replaced every few simulated milliseconds. Each try takes time, and a little memory (see "Limiting queues").
 - **Heavy loss.** Late binding needs several messages in a row to get through, so above about 90% loss a run takes very long, unless `--until` ends it.
 - **A long silence that ends, or a long `--wait` for a silent scheduler.** Workers keep reporting each callback that they gave up, and each try is simulated.
