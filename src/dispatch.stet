@@ -35,9 +35,7 @@ pub type Dispatch {
 
 // Every waiting task has its share of open placeholders, and none is open once no task is waiting.
 pub spec fn Dispatch.is_in_order(self) -> Bool {
-  (every placeholder, _ in @ledger.grants {
-    placeholder.number < @placed and not @open.has(placeholder)
-  })
+  (every placeholder, _ in @ledger.grants { @has_left(placeholder) and not @open.has(placeholder) })
     and (@ledger.has_waiting() or @open.is_empty())
     and every pool in 0..@ledger.pools.size {
       @open_for(pool) >= @probes * @ledger.pools[pool].waiting_count()
@@ -48,11 +46,16 @@ pub spec fn Dispatch.open_for(self, pool: Int) -> Int {
   @open.values().count(opening => opening.pool == pool)
 }
 
-// Says what a callback about this placeholder gets, or none if that isn't decided yet. One that was
-// closed without a task is canceled, so nothing has to be kept for it.
+// Says whether a placeholder has this job's id, and a number that the job has used.
+pub spec fn Dispatch.has_left(self, placeholder: Placeholder) -> Bool {
+  placeholder.job == @job and placeholder.number < @placed
+}
+
+// Says what a callback about this placeholder gets. That's none if it isn't decided yet, or isn't
+// for this job to decide.
 pub spec fn Dispatch.answer_to(self, placeholder: Placeholder) -> Answer? {
   if @ledger.grants.get(placeholder) is some(entry) { return :task(entry) }
-  if placeholder.number < @placed and not @open.has(placeholder) { :nothing } else { none }
+  if @has_left(placeholder) and not @open.has(placeholder) { :nothing } else { none }
 }
 
 // Starts a job, and returns the messages that leave its first placeholders.
@@ -86,7 +89,7 @@ pub fn Dispatch.handle(
   event: Event,
   edit rng: Rng,
 ) -> List<Send> {
-  require placeholder.number < @placed
+  require placeholder.job == @job and placeholder.number < @placed
   proved require @is_in_order()
   claim @is_in_order()
   claim rules.keeps_the_job(old self, self)
@@ -101,7 +104,7 @@ pub fn Dispatch.handle(
   claim rules.replaces_what_is_lost(old self, self, placeholder, event)
   claim rules.reserves_what_it_opens(old self, self, result)
   claim rules.cancels_what_it_closes(old self, self, placeholder, event, result)
-  claim rules.only_cancels_for_a_reason(old self, self, placeholder, event)
+  claim rules.only_cancels_for_a_reason(old self, self, placeholder, event, result)
   claim rules.notes_each_report(placeholder, event, result)
 
   match event {
@@ -121,7 +124,7 @@ pub fn Dispatch.handle(
 }
 
 fn Dispatch.answer(edit self, placeholder: Placeholder, edit rng: Rng) -> List<Send> {
-  proved require placeholder.number < @placed and @is_in_order()
+  proved require @has_left(placeholder) and @is_in_order()
   claim @is_in_order()
   claim rules.cancels_what_it_closes(old self, self, placeholder, :message(:callback), result)
   claim rules.only_workers_confirm(old self, self, placeholder, :message(:callback))
@@ -150,7 +153,7 @@ fn Dispatch.answer(edit self, placeholder: Placeholder, edit rng: Rng) -> List<S
 }
 
 fn Dispatch.take_back(edit self, placeholder: Placeholder, edit rng: Rng) -> List<Send> {
-  proved require placeholder.number < @placed and @is_in_order()
+  proved require @has_left(placeholder) and @is_in_order()
   claim @is_in_order()
   claim every other, _ in old @open { other == placeholder or @open.has(other) }
   claim rules.only_workers_confirm(old self, self, placeholder, :message(:gave_up))

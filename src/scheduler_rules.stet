@@ -43,7 +43,7 @@ pub spec fn all_hold(
     and replaces_what_is_lost(was, now, placeholder, event)
     and reserves_what_it_opens(was, now, sends)
     and cancels_what_it_closes(was, now, placeholder, event, sends)
-    and only_cancels_for_a_reason(was, now, placeholder, event)
+    and only_cancels_for_a_reason(was, now, placeholder, event, sends)
     and notes_each_report(placeholder, event, sends)
 }
 
@@ -206,21 +206,36 @@ pub spec fn cancels_what_it_closes(
   }
 }
 
-// While tasks are waiting, a placeholder is only canceled if it's lost or calls back in vain.
+// While tasks are waiting, the only placeholder that can be canceled is the one that the event is
+// about, and there has to be a reason. Once none is waiting, the job's leftovers can be too. This
+// covers every cancel that's sent, whoever's placeholder it names, and any that's only recorded.
 pub spec fn only_cancels_for_a_reason(
   was: Dispatch,
   now: Dispatch,
   placeholder: Placeholder,
   event: Event,
+  sends: [Send],
 ) -> Bool {
-  every other, _ in was.open {
-    if now.answer_to(other) == :nothing and now.ledger.has_waiting() {
-      other == placeholder and match event {
-        :message(:callback) | :message(:gave_up) => true
-        :message(:queued) => false
-        :reply_due => was.open.get(other)?.is_confirmed == false
-      }
+  every other: Placeholder {
+    if tells(sends, other, :cancel) or (was.open.has(other) and now.answer_to(other) == :nothing) {
+      (other == placeholder and is_reason_to_cancel(was, placeholder, event))
+        or (was.open.has(other) and not now.ledger.has_waiting())
     }
+  }
+}
+
+// These are the reasons that README.md gives.
+pub spec fn is_reason_to_cancel(was: Dispatch, placeholder: Placeholder, event: Event) -> Bool {
+  match was.open.get(placeholder) {
+    some(opening) => match event {
+      :reply_due => not opening.is_confirmed
+      :message(:gave_up) => true
+      :message(:callback) => is_best_answer(was.ledger.pools, placeholder.worker, :nothing)
+      :message(:queued) => false
+    }
+
+    // A cancel is only repeated as the answer to a callback.
+    none => event is :message(:callback) and was.answer_to(placeholder) == :nothing
   }
 }
 
