@@ -1,5 +1,11 @@
 // The rules that a scheduler follows for one job: where its placeholders go, how they're answered,
 // and when they're replaced or canceled.
+//
+// A placeholder that the job has left is in one of three states:
+// - It's open at first, which means that it may still get a task. It's then in `open`.
+// - It's granted once it has been given a task. It's then in the ledger's `grants`, for good.
+// - It's canceled once it has been closed without a task. It's then in neither, since full workers
+//   can turn millions away, and a record of each would take gigabytes.
 import random { Rng }
 import ./cluster { SchedulerId }
 import ./ledger { Answer, Ledger }
@@ -114,13 +120,22 @@ pub fn Dispatch.handle(
     }
     :message(:callback) => @answer(placeholder, edit rng)
     :message(:gave_up) => @take_back(placeholder, edit rng)
-    :reply_due => {
-      if @open.get(placeholder)?.is_confirmed != false { return [] }
+    :reply_due => match @open.get(placeholder) {
+      none => []                                   // It has already been granted or canceled.
+      some(opening) if opening.is_confirmed => []  // The reply came in time.
 
       // Perhaps only the reply was lost, so the worker is told too.
-      [Send { placeholder, message: :cancel }] + @replace(placeholder, edit rng)
+      some(_) => [Send { placeholder, message: :cancel }] + @replace(placeholder, edit rng)
     }
   }
+}
+
+// Says whether a placeholder that this job left has been canceled.
+fn Dispatch.is_canceled(self, placeholder: Placeholder) -> Bool {
+  proved require @has_left(placeholder)
+  claim result == (@answer_to(placeholder) == :nothing)
+
+  not @open.has(placeholder) and not @ledger.grants.has(placeholder)
 }
 
 fn Dispatch.answer(edit self, placeholder: Placeholder, edit rng: Rng) -> List<Send> {
@@ -129,9 +144,9 @@ fn Dispatch.answer(edit self, placeholder: Placeholder, edit rng: Rng) -> List<S
   claim rules.cancels_what_it_closes(old self, self, placeholder, :message(:callback), result)
   claim rules.only_workers_confirm(old self, self, placeholder, :message(:callback))
 
-  if not @open.has(placeholder) and not @ledger.grants.has(placeholder) {
-    return [Send { placeholder, message: :cancel }]
-  }
+  // The ledger knows nothing of cancels, and would hand this placeholder a task. Its worker would
+  // never run that task if the cancel reached it first.
+  if @is_canceled(placeholder) { return [Send { placeholder, message: :cancel }] }
 
   answer = @ledger.answer(placeholder)
   message: ToWorker = match answer {

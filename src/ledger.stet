@@ -1,5 +1,6 @@
-// A scheduler's record of which placeholder holds each task of one job. Every decision to hand
-// over a task is made here.
+// A scheduler's record of which placeholder holds each task of one job. It chooses which task a
+// callback gets. Whether that placeholder may still get one is up to dispatch.stet, which alone
+// knows what has been canceled.
 import ./cluster { WorkerId }
 import ./protocol { Placeholder }
 import ./workload { Group, Task }
@@ -148,7 +149,7 @@ fn most_restricted(pools: [Pool], worker: WorkerId) -> Size? {
   best
 }
 
-// Answers a callback about a placeholder that hasn't been canceled.
+// Answers a callback. The caller has to make sure that the placeholder hasn't been canceled.
 pub fn Ledger.answer(edit self, placeholder: Placeholder) -> Answer {
   claim @grants.get(placeholder) == if result is :task(entry) { entry } else { none }
 

@@ -164,7 +164,7 @@ pub spec fn only_workers_confirm(
 ) -> Bool {
   every other, opening in now.open {
     opening.is_confirmed
-      == (was.open.get(other)?.is_confirmed == true
+      == ((was.open.get(other) is some(earlier) and earlier.is_confirmed)
         or (other == placeholder and event is :message(:queued)))
   }
 }
