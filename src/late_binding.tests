@@ -164,7 +164,7 @@ test "a worker's slots are never overfilled, or free while it could serve a plac
       free_slots = sample.slots_of(id) - running[id] - node.awaited.size
       expect free_slots >= 0
       expect free_slots == 0
-        or node.queue.lanes.all((scheduler, _) => node.unreported.has(scheduler))
+        or node.queue.lanes.all((scheduler, _) => node.passed_over.has(scheduler))
     }
   }
 }
@@ -342,7 +342,7 @@ test "with a limit on queues, jobs still finish, and no ready slot turns work aw
         node = simulation.workers[placeholder.worker]
         expect happenings.size == 1
         expect node.running + node.awaited.size == sample.slots_of(placeholder.worker)
-          or node.unreported.has(placeholder.scheduler)
+          or node.passed_over.has(placeholder.scheduler)
       }
     }
   }

@@ -10,7 +10,7 @@ pub type ToWorker =
   | reserve      // Queue this placeholder.
   | grant(Task)  // This answers a callback.
   | cancel       // It will never get a task. This can answer a callback too.
-  | noted        // Your `gave_up` has arrived.
+  | noted        // Your report that you `gave_up` has arrived.
 
 pub type ToScheduler =
   | queued    // Your `reserve` has arrived.

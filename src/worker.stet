@@ -1,14 +1,17 @@
 // The rules that a worker follows. It takes one event at a time, and returns what to do about it.
+//
+// A worker can't tell a silent scheduler from lost messages. If a callback's wait runs out, it
+// gives up its callbacks to that scheduler, and reports each with a `gave_up` message. It then
+// passes over that scheduler's placeholders until every one of those reports has been `noted`.
 import ./cluster { SchedulerId, Slots }
 import ./placeholder_set { PlaceholderSet }
 import ./protocol { Placeholder, Timing, ToScheduler, ToWorker }
 import ./room { Room }
-import ./unreported { Unreported }
+import ./give_ups { GiveUps }
 import ./worker_queue { Queue }
 import ./workload { Count, Task }
 
-// A report to a silent scheduler is repeated less and less often, down to once in this many retry
-// intervals.
+// A report is repeated less and less often, down to once in this many retry intervals.
 const max_backoff = 16
 
 pub type Alarm =
@@ -43,15 +46,15 @@ pub type Worker {
 
   pub readonly stages: Map<Placeholder, Stage> = Map(),
   pub readonly queue: Queue = Queue(),  // A canceled placeholder stays here until it's reached.
-  pub readonly unreported: Map<SchedulerId, Unreported> = Map(),
+  pub readonly passed_over: Map<SchedulerId, GiveUps> = Map(),
   room: Box<Room>?,  // This is boxed so that workers without a limit stay small.
 }
   claim @running + @awaited.size <= @slots
 
   claim every placeholder, _ in @stages { not @canceled_early.includes(placeholder) }
   claim every placeholder, _ in @awaited { @stages.get(placeholder) == :called }
-  claim every scheduler, given_up in @unreported {
-    not given_up.unanswered.is_empty() and every placeholder in given_up.unanswered {
+  claim every scheduler, given_up in @passed_over {
+    not given_up.unnoted.is_empty() and every placeholder in given_up.unnoted {
       placeholder.scheduler == scheduler and @stages.get(placeholder) == :given_up
     }
   }
@@ -65,11 +68,11 @@ pub type Worker {
   }
 
   // A scheduler that's passed over is still being sent a report, so its return will be noticed.
-  claim every scheduler: SchedulerId { @queue.silent.has(scheduler) == @unreported.has(scheduler) }
+  claim every scheduler: SchedulerId { @queue.silent.has(scheduler) == @passed_over.has(scheduler) }
 
-  // Only a reply to a report shows that a scheduler has been awake since the wait ran out. No slot
-  // waits for it while any report is unanswered, so one silence can't cost the worker two waits.
-  claim every placeholder, _ in @awaited { not @unreported.has(placeholder.scheduler) }
+  // Only a noted report shows that a scheduler has been awake since the wait ran out. No slot
+  // waits for it while any report is unnoted, so one silence can't cost the worker two waits.
+  claim every placeholder, _ in @awaited { not @passed_over.has(placeholder.scheduler) }
 
   // Room is taken by exactly the placeholders that are waiting their turn.
   claim if @room is some(room) { counts_the_queued(room, @stages) }
@@ -90,7 +93,7 @@ spec fn counts_the_queued(room: Room, stages: Map<Placeholder, Stage>) -> Bool {
 
 pub spec fn Worker.limit(self) -> Count? { @room?.limit }
 
-// No slot is free while a scheduler that isn't silent has a placeholder in the queue.
+// No slot is free while the queue has a placeholder that isn't being passed over.
 pub spec fn Worker.uses_its_slots(self) -> Bool {
   if @running + @awaited.size < @slots { not @queue.has_ready() } else { true }
 }
@@ -99,7 +102,7 @@ pub spec fn Worker.uses_its_slots(self) -> Bool {
 // passed over.
 pub spec fn Worker.in_the_way_of(self, scheduler: SchedulerId) -> Int {
   @stages.count((placeholder, stage) => {
-    stage is :queued and (placeholder.scheduler == scheduler or not @is_silent(placeholder))
+    stage is :queued and (placeholder.scheduler == scheduler or not @is_passed_over(placeholder))
   })
 }
 
@@ -117,18 +120,18 @@ pub spec fn Worker.turns_away(self, event: Event) -> Bool {
     and @in_the_way_of(placeholder.scheduler) >= limit * @slots
 }
 
-pub spec fn Worker.is_silent(self, placeholder: Placeholder) -> Bool {
+pub spec fn Worker.is_passed_over(self, placeholder: Placeholder) -> Bool {
   @queue.silent.has(placeholder.scheduler)
 }
 
 fn Worker.is_reporting(self, placeholder: Placeholder) -> Bool {
-  @unreported.get(placeholder.scheduler) is some(given_up) and given_up.unanswered.has(placeholder)
+  @passed_over.get(placeholder.scheduler) is some(given_up) and given_up.unnoted.has(placeholder)
 }
 
 // Says whether a placeholder was given up together with one that's still being reported, or is that
-// one. If a second answer about it prompted a report, answers and reports would feed each other.
-fn Worker.is_in_unsettled_batch(self, placeholder: Placeholder) -> Bool {
-  @unreported.get(placeholder.scheduler) is some(given_up) and given_up.has(placeholder)
+// one. If a second `noted` about it prompted a report, the two would feed each other.
+fn Worker.is_from_latest_wait(self, placeholder: Placeholder) -> Bool {
+  @passed_over.get(placeholder.scheduler) is some(given_up) and given_up.has(placeholder)
 }
 
 // Says whether an event ends this callback, by ending the wait for any to the same scheduler.
@@ -167,30 +170,30 @@ pub fn Worker.handle(edit self, event: Event) -> List<Action> {
   // Whatever is in its queue, it never turns away a placeholder that it could serve at once.
   claim every placeholder: Placeholder {
     if result.has(:turn_away(placeholder)) {
-      @running + @awaited.size == @slots or @is_silent(placeholder)
+      @running + @awaited.size == @slots or @is_passed_over(placeholder)
     }
   }
 
   // The fixed wait. Each wait sets its alarm as it begins. When that rings, it's over, and so is
   // every other wait for that scheduler. A placeholder is only waited for once, and never while its
-  // scheduler counts as silent.
+  // scheduler is passed over.
   claim every placeholder, _ in @awaited {
     (old @awaited).has(placeholder)
       or (result.has(:set_alarm(old @timing.wait, :give_up(placeholder)))
         and (old @stages).get(placeholder) is none | some(:queued)
-        and not @is_silent(placeholder))
+        and not @is_passed_over(placeholder))
   }
 
   claim every placeholder: Placeholder {
     if (old self).gives_up(event, placeholder) {
       not @awaited.has(placeholder)
-        and @is_silent(placeholder)
+        and @is_passed_over(placeholder)
         and @is_reporting(placeholder)
         and reports(result, placeholder)
     }
   }
 
-  // A scheduler counts as silent from when a wait for it runs out until it notes all those reports.
+  // A scheduler is passed over from when a wait for it runs out until it notes all those reports.
   claim every placeholder: Placeholder {
     @is_reporting(placeholder)
       == ((old self).gives_up(event, placeholder)
@@ -210,14 +213,14 @@ pub fn Worker.handle(edit self, event: Event) -> List<Action> {
     reports(result, placeholder)
   }
 
-  // An answer to any of the reports that were given up together prompts none. Any other message
+  // Noting any of the reports that were given up together prompts none. Any other message
   // that isn't turned away prompts only the oldest that's left.
   claim if event is :message(about, message) and not (old self).turns_away(event) {
     every placeholder: Placeholder {
       result.has(:send(placeholder, :gave_up))
-        == (@unreported.get(about.scheduler) is some(given_up)
+        == (@passed_over.get(about.scheduler) is some(given_up)
           and not (message is :noted and given_up.oldest_first.has(about))
-          and given_up.oldest() == placeholder)
+          and given_up.oldest_unnoted() == placeholder)
     }
   }
 
@@ -293,8 +296,8 @@ pub fn Worker.handle(edit self, event: Event) -> List<Action> {
   }
 
   actions = match event {
-    :message(placeholder, :noted) if @is_in_unsettled_batch(placeholder) => {
-      @settle(placeholder)
+    :message(placeholder, :noted) if @is_from_latest_wait(placeholder) => {
+      @note(placeholder)
       []
     }
     :message(placeholder, message) => {
@@ -314,8 +317,8 @@ pub fn Worker.handle(edit self, event: Event) -> List<Action> {
   actions + @fill_slots()
 }
 
-// A silent scheduler's placeholders take no room from the others. Otherwise they could keep an idle
-// worker full for the whole silence.
+// Placeholders that are passed over take no room from other schedulers'. Otherwise they could keep
+// an idle worker full for a whole silence.
 fn Worker.is_full_for(self, scheduler: SchedulerId) -> Bool {
   claim result == (@limit() is some(limit) and @in_the_way_of(scheduler) >= limit * @slots)
 
@@ -325,7 +328,7 @@ fn Worker.is_full_for(self, scheduler: SchedulerId) -> Bool {
     invariant taken == @stages.count((placeholder, stage) => {
       stage is :queued
         and (placeholder.scheduler == scheduler
-          or not @is_silent(placeholder)
+          or not @is_passed_over(placeholder)
           or _rest.has(placeholder.scheduler))
     })
 
@@ -335,11 +338,11 @@ fn Worker.is_full_for(self, scheduler: SchedulerId) -> Bool {
   taken >= room.limit * @slots
 }
 
-fn Worker.settle(edit self, placeholder: Placeholder) {
-  edit given_up = @unreported[placeholder.scheduler]
-  given_up.settle(placeholder)
-  if given_up.unanswered.is_empty() {
-    @unreported.swap_remove(placeholder.scheduler)
+fn Worker.note(edit self, placeholder: Placeholder) {
+  edit given_up = @passed_over[placeholder.scheduler]
+  given_up.note(placeholder)
+  if given_up.unnoted.is_empty() {
+    @passed_over.swap_remove(placeholder.scheduler)
     @queue.mark_heard(placeholder.scheduler)
   }
 }
@@ -377,15 +380,15 @@ fn Worker.receive(edit self, placeholder: Placeholder, message: ToWorker) -> Lis
 
       []
     }
-    :noted => []  // It's about an earlier wait, whose reports were all settled.
+    :noted => []  // It's about an earlier wait, whose reports were all noted.
   }
 }
 
-// A message from a silent scheduler may mean that it's back, or may be from before its silence. So
-// the worker asks, without waiting for its next report to be due.
+// A message from a scheduler that's passed over may mean that it's back, or may be from before its
+// silence. So the worker asks, without waiting for its next report to be due.
 fn Worker.remind(self, scheduler: SchedulerId) -> List<Action> {
-  given_up = @unreported.get(scheduler) else return []
-  oldest = given_up.oldest() else panic("a silence ends once every report is answered")
+  given_up = @passed_over.get(scheduler) else return []
+  oldest = given_up.oldest_unnoted() else panic("passing over ends once every report is noted")
   [:send(oldest, :gave_up)]
 }
 
@@ -437,7 +440,7 @@ fn Worker.give_up_on(edit self, scheduler: SchedulerId) -> List<Action> {
 
   oldest_first = @callbacks_to(scheduler)
   for done, placeholder in oldest_first {
-    invariant identical(@queue, old @queue) and identical(@unreported, old @unreported)
+    invariant identical(@queue, old @queue) and identical(@passed_over, old @passed_over)
     invariant every other: Placeholder {
       if oldest_first[..done].has(other) {
         not @awaited.has(other) and @stages.get(other) == :given_up
@@ -452,7 +455,7 @@ fn Worker.give_up_on(edit self, scheduler: SchedulerId) -> List<Action> {
   }
 
   @queue.mark_silent(scheduler)
-  @unreported[scheduler] = Unreported(oldest_first)
+  @passed_over[scheduler] = GiveUps(oldest_first)
   report_each(oldest_first, @timing.retry)
 }
 
@@ -471,7 +474,7 @@ fn Worker.callbacks_to(self, scheduler: SchedulerId) -> List<Placeholder> {
 fn Worker.fill_slots(edit self) -> List<Action> {
   claim @timing == old @timing and @slots == old @slots and @running == old @running
   claim @limit() == (old self).limit() and identical(@canceled_early, old @canceled_early)
-  claim identical(@unreported, old @unreported)
+  claim identical(@passed_over, old @passed_over)
     and only_calls_back(old @stages, @stages, result, @timing)
   claim @uses_its_slots()
 

@@ -86,7 +86,7 @@ test "a grant that comes after the wait isn't run" {
   expect worker.is_idle()
 }
 
-test "only a reply to the latest report ends a silence, and any other message prompts one" {
+test "passing over only ends when the latest report is noted, and any other message prompts it" {
   var worker = worker_with([a1, a2])
   _ = worker.handle(:alarm(:give_up(a1)))
   _ = worker.handle(:message(a1, :noted))
@@ -129,7 +129,7 @@ test "all callbacks to a scheduler are given up together, oldest first, and the 
   expect worker.handle(:alarm(:give_up(a3))) == []
 }
 
-test "a scheduler is passed over until all reports are answered, and only the oldest is prompted" {
+test "a scheduler is passed over until all reports are noted, and only the oldest is prompted" {
   var worker = worker_with([a1, a2, a3, a4], slots: 3)
   _ = worker.handle(:alarm(:give_up(a1)))
   expect worker.handle(:message(a3, :grant(task))) == [:send(a1, :gave_up)]
@@ -143,7 +143,7 @@ test "a scheduler is passed over until all reports are answered, and only the ol
   expect sends(worker.handle(:message(a3, :noted))) == [:send(a4, :callback)]
 }
 
-test "an answer about an earlier wait prompts a report, and a second one about this wait doesn't" {
+test "noting an earlier wait's report prompts one, and noting this wait's twice doesn't" {
   var worker = worker_with([a1, a2, a3, a4], slots: 2)
   _ = worker.handle(:alarm(:give_up(a1)))
   for placeholder in [a1, a2] { _ = worker.handle(:message(placeholder, :noted)) }
