@@ -1,7 +1,11 @@
 // The callbacks to one scheduler that a worker gave up together, when a wait ran out. The worker
 // reports each with `gave_up`, and this tracks which of those reports the scheduler has `noted`.
 // There can be one for each slot, so nothing here searches through them.
+import ./cluster { SchedulerId }
 import ./protocol { Placeholder }
+
+// The schedulers that a worker is passing over, which are those that have yet to note a report.
+pub type PassedOver = Map<SchedulerId, GiveUps>
 
 pub type GiveUps {
   pub readonly oldest_first: List<Placeholder>,

@@ -7,7 +7,7 @@ import ./cluster { SchedulerId, Slots }
 import ./placeholder_set { PlaceholderSet }
 import ./protocol { Placeholder, Timing, ToScheduler, ToWorker }
 import ./room { Room }
-import ./give_ups { GiveUps }
+import ./give_ups { GiveUps, PassedOver }
 import ./worker_queue { Queue }
 import ./workload { Count, Task }
 
@@ -46,13 +46,15 @@ pub type Worker {
 
   pub readonly stages: Map<Placeholder, Stage> = Map(),
   pub readonly queue: Queue = Queue(),  // A canceled placeholder stays here until it's reached.
-  pub readonly passed_over: Map<SchedulerId, GiveUps> = Map(),
+  pub readonly passed_over: PassedOver = Map(),
   room: Box<Room>?,  // This is boxed so that workers without a limit stay small.
 }
   claim @running + @awaited.size <= @slots
 
   claim every placeholder, _ in @stages { not @canceled_early.includes(placeholder) }
   claim every placeholder, _ in @awaited { @stages.get(placeholder) == :called }
+
+  // A scheduler that's passed over is still being sent a report, so its return will be noticed.
   claim every scheduler, given_up in @passed_over {
     not given_up.unnoted.is_empty() and every placeholder in given_up.unnoted {
       placeholder.scheduler == scheduler and @stages.get(placeholder) == :given_up
@@ -66,9 +68,6 @@ pub type Worker {
   claim every placeholder, stage in @stages {
     if stage is :called { @awaited.has(placeholder) }
   }
-
-  // A scheduler that's passed over is still being sent a report, so its return will be noticed.
-  claim every scheduler: SchedulerId { @queue.silent.has(scheduler) == @passed_over.has(scheduler) }
 
   // Only a noted report shows that a scheduler has been awake since the wait ran out. No slot
   // waits for it while any report is unnoted, so one silence can't cost the worker two waits.
@@ -95,7 +94,7 @@ pub spec fn Worker.limit(self) -> Count? { @room?.limit }
 
 // No slot is free while the queue has a placeholder that isn't being passed over.
 pub spec fn Worker.uses_its_slots(self) -> Bool {
-  if @running + @awaited.size < @slots { not @queue.has_ready() } else { true }
+  if @running + @awaited.size < @slots { not @queue.has_ready(@passed_over) } else { true }
 }
 
 // Counts the placeholders that are waiting their turn, apart from other schedulers' that are being
@@ -121,7 +120,7 @@ pub spec fn Worker.turns_away(self, event: Event) -> Bool {
 }
 
 pub spec fn Worker.is_passed_over(self, placeholder: Placeholder) -> Bool {
-  @queue.silent.has(placeholder.scheduler)
+  @passed_over.has(placeholder.scheduler)
 }
 
 fn Worker.is_reporting(self, placeholder: Placeholder) -> Bool {
@@ -324,7 +323,7 @@ fn Worker.is_full_for(self, scheduler: SchedulerId) -> Bool {
 
   room = @room else return false
   var taken: Int = room.taken
-  for other in @queue.silent {
+  for other, _ in @passed_over {
     invariant taken == @stages.count((placeholder, stage) => {
       stage is :queued
         and (placeholder.scheduler == scheduler
@@ -341,10 +340,7 @@ fn Worker.is_full_for(self, scheduler: SchedulerId) -> Bool {
 fn Worker.note(edit self, placeholder: Placeholder) {
   edit given_up = @passed_over[placeholder.scheduler]
   given_up.note(placeholder)
-  if given_up.unnoted.is_empty() {
-    @passed_over.swap_remove(placeholder.scheduler)
-    @queue.mark_heard(placeholder.scheduler)
-  }
+  if given_up.unnoted.is_empty() { @passed_over.swap_remove(placeholder.scheduler) }
 }
 
 fn Worker.receive(edit self, placeholder: Placeholder, message: ToWorker) -> List<Action> {
@@ -454,7 +450,6 @@ fn Worker.give_up_on(edit self, scheduler: SchedulerId) -> List<Action> {
     @stages[placeholder] = :given_up
   }
 
-  @queue.mark_silent(scheduler)
   @passed_over[scheduler] = GiveUps(oldest_first)
   report_each(oldest_first, @timing.retry)
 }
@@ -479,7 +474,7 @@ fn Worker.fill_slots(edit self) -> List<Action> {
   claim @uses_its_slots()
 
   var actions = List<Action>()
-  while @running + @awaited.size < @slots and @queue.pop() is some(placeholder) {
+  while @running + @awaited.size < @slots and @queue.pop(@passed_over) is some(placeholder) {
     invariant only_calls_back(old @stages, @stages, actions, @timing)
 
     if @stages.get(placeholder) != :queued { continue }

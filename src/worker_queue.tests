@@ -1,8 +1,11 @@
+import ./give_ups { GiveUps }
+
 type Sender = Int where 0 <= it <= 2
-type Step = push(Sender) | pop | silence(Sender) | hear(Sender)
+type Step = push(Sender) | pop | pass_over(Sender) | resume(Sender)
 
 test "matches one plain list, searched from the front" (steps: List<Step>) {
-  var queue = Queue(), line = List<Placeholder>(), is_silent = [false; 3]
+  var queue = Queue(), passed_over = PassedOver()
+  var line = List<Placeholder>(), is_skipped = [false; 3]
   for number, step in steps {
     match step {
       :push(scheduler) => {
@@ -10,30 +13,28 @@ test "matches one plain list, searched from the front" (steps: List<Step>) {
         queue.push(placeholder)
         line.push(placeholder)
       }
-      :pop => match line.find_where(placeholder => not is_silent[placeholder.scheduler]) {
-        some(at) => { expect queue.pop() == line.remove(at) }
-        none => { expect queue.pop() is none }
+      :pop => match line.find_where(placeholder => not is_skipped[placeholder.scheduler]) {
+        some(at) => { expect queue.pop(passed_over) == line.remove(at) }
+        none => { expect queue.pop(passed_over) is none }
       }
-      :silence(scheduler) => {
-        queue.mark_silent(scheduler)
-        is_silent[scheduler] = true
+      :pass_over(scheduler) => {
+        passed_over[scheduler] = GiveUps([])
+        is_skipped[scheduler] = true
       }
-      :hear(scheduler) => {
-        queue.mark_heard(scheduler)
-        is_silent[scheduler] = false
+      :resume(scheduler) => {
+        passed_over.swap_remove(scheduler)
+        is_skipped[scheduler] = false
       }
     }
   }
 }
 
-test "a silent scheduler's placeholders keep their places" {
+test "placeholders that are passed over keep their places" {
   var queue = Queue()
   for number, scheduler in [0, 1, 0, 1] {
     queue.push(Placeholder { scheduler, job: 0, number, worker: 0 })
   }
 
-  queue.mark_silent(0)
-  expect queue.pop()?.number == 1
-  queue.mark_heard(0)
-  expect List.filled_by(4, _ => queue.pop()?.number) == [0, 2, 3, none]
+  expect queue.pop(Map.of_pairs([(0, GiveUps([]))]))?.number == 1
+  expect List.filled_by(4, _ => queue.pop(Map())?.number) == [0, 2, 3, none]
 }
