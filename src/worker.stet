@@ -127,12 +127,6 @@ fn Worker.is_reporting(self, placeholder: Placeholder) -> Bool {
   @passed_over.get(placeholder.scheduler) is some(given_up) and given_up.unnoted.has(placeholder)
 }
 
-// Says whether a placeholder was given up together with one that's still being reported, or is that
-// one. If a second `noted` about it prompted a report, the two would feed each other.
-fn Worker.is_from_latest_wait(self, placeholder: Placeholder) -> Bool {
-  @passed_over.get(placeholder.scheduler) is some(given_up) and given_up.has(placeholder)
-}
-
 // Says whether an event ends this callback, by ending the wait for any to the same scheduler.
 pub spec fn Worker.gives_up(self, event: Event, placeholder: Placeholder) -> Bool {
   event is :alarm(:give_up(expired))
@@ -295,13 +289,7 @@ pub fn Worker.handle(edit self, event: Event) -> List<Action> {
   }
 
   actions = match event {
-    :message(placeholder, :noted) if @is_from_latest_wait(placeholder) => {
-      @note(placeholder)
-      []
-    }
-    :message(placeholder, message) => {
-      @receive(placeholder, message) + @remind(placeholder.scheduler)
-    }
+    :message(placeholder, message) => @receive(placeholder, message)
     :alarm(alarm) => @ring(alarm)
     :task_finished => {
       if @running > 0 { @running -= 1 }
@@ -337,47 +325,65 @@ fn Worker.is_full_for(self, scheduler: SchedulerId) -> Bool {
   taken >= room.limit * @slots
 }
 
+fn Worker.receive(edit self, placeholder: Placeholder, message: ToWorker) -> List<Action> {
+  var actions = List<Action>()
+  match message {
+    :reserve => actions = @accept(placeholder)
+    :grant(task) => actions = @start(placeholder, task)
+    :cancel => @cancel(placeholder)
+
+    // If even a second copy of this prompted a report, the two would feed each other.
+    :noted if @is_from_latest_wait(placeholder) => {
+      @note(placeholder)
+      return []
+    }
+    :noted => {}  // It's about an earlier wait, whose reports were all noted.
+  }
+
+  actions + @remind(placeholder.scheduler)
+}
+
+fn Worker.accept(edit self, placeholder: Placeholder) -> List<Action> {
+  if not @knows(placeholder) {
+    @queue.push(placeholder)
+    @stages[placeholder] = :queued
+    if edit @room is some(room) { room.enter(placeholder.scheduler) }
+  }
+
+  [:send(placeholder, :queued)]
+}
+
+fn Worker.start(edit self, placeholder: Placeholder, task: Task) -> List<Action> {
+  if @awaited.swap_remove(placeholder) is none { return [] }
+  @running += 1
+  @stages[placeholder] = :started
+  [:start(placeholder, task)]
+}
+
+fn Worker.cancel(edit self, placeholder: Placeholder) {
+  match @stages.get(placeholder) {
+    none => @canceled_early.add(placeholder)
+    some(:queued) => {
+      @stages[placeholder] = :canceled
+      if edit @room is some(room) { room.leave(placeholder.scheduler) }
+    }
+    some(:called) => {
+      @stages[placeholder] = :canceled
+      @awaited.swap_remove(placeholder)
+    }
+    some(:started | :canceled | :given_up) => {}
+  }
+}
+
+// Says whether a placeholder was given up in the wait that its scheduler is being passed over for.
+fn Worker.is_from_latest_wait(self, placeholder: Placeholder) -> Bool {
+  @passed_over.get(placeholder.scheduler) is some(given_up) and given_up.has(placeholder)
+}
+
 fn Worker.note(edit self, placeholder: Placeholder) {
   edit given_up = @passed_over[placeholder.scheduler]
   given_up.note(placeholder)
   if given_up.unnoted.is_empty() { @passed_over.swap_remove(placeholder.scheduler) }
-}
-
-fn Worker.receive(edit self, placeholder: Placeholder, message: ToWorker) -> List<Action> {
-  match message {
-    :reserve => {
-      if not @knows(placeholder) {
-        @queue.push(placeholder)
-        @stages[placeholder] = :queued
-        if edit @room is some(room) { room.enter(placeholder.scheduler) }
-      }
-
-      [:send(placeholder, :queued)]
-    }
-    :grant(task) => {
-      if @awaited.swap_remove(placeholder) is none { return [] }
-      @running += 1
-      @stages[placeholder] = :started
-      [:start(placeholder, task)]
-    }
-    :cancel => {
-      match @stages.get(placeholder) {
-        none => @canceled_early.add(placeholder)
-        some(:queued) => {
-          @stages[placeholder] = :canceled
-          if edit @room is some(room) { room.leave(placeholder.scheduler) }
-        }
-        some(:called) => {
-          @stages[placeholder] = :canceled
-          @awaited.swap_remove(placeholder)
-        }
-        some(:started | :canceled | :given_up) => {}
-      }
-
-      []
-    }
-    :noted => []  // It's about an earlier wait, whose reports were all noted.
-  }
 }
 
 // A message from a scheduler that's passed over may mean that it's back, or may be from before its
