@@ -4,11 +4,12 @@
 // gives up its callbacks to that scheduler, and reports each with a `gave_up` message. It then
 // passes over that scheduler's placeholders until every one of those reports has been `noted`.
 import ./cluster { SchedulerId, Slots }
+import ./give_ups { GiveUps, PassedOver }
 import ./placeholder_set { PlaceholderSet }
 import ./protocol { Placeholder, Timing, ToScheduler, ToWorker }
 import ./room { Room }
-import ./give_ups { GiveUps, PassedOver }
 import ./worker_queue { Queue }
+import ./worker_rules as rules
 import ./workload { Count, Task }
 
 // A report is repeated less and less often, down to once in this many retry intervals.
@@ -97,190 +98,29 @@ pub spec fn Worker.uses_its_slots(self) -> Bool {
   if @running + @awaited.size < @slots { not @queue.has_ready(@passed_over) } else { true }
 }
 
-// Counts the placeholders that are waiting their turn, apart from other schedulers' that are being
-// passed over.
-pub spec fn Worker.in_the_way_of(self, scheduler: SchedulerId) -> Int {
-  @stages.count((placeholder, stage) => {
-    stage is :queued and (placeholder.scheduler == scheduler or not @is_passed_over(placeholder))
-  })
-}
-
-fn Worker.knows(self, placeholder: Placeholder) -> Bool {
-  claim result == (@stages.has(placeholder) or @canceled_early.includes(placeholder))
-
-  @stages.has(placeholder) or @canceled_early.has(placeholder)
-}
-
-// Says whether an event brings a new placeholder to a worker that's full.
-pub spec fn Worker.turns_away(self, event: Event) -> Bool {
-  event is :message(placeholder, :reserve)
-    and not @knows(placeholder)
-    and @limit() is some(limit)
-    and @in_the_way_of(placeholder.scheduler) >= limit * @slots
-}
-
-pub spec fn Worker.is_passed_over(self, placeholder: Placeholder) -> Bool {
-  @passed_over.has(placeholder.scheduler)
-}
-
-fn Worker.is_reporting(self, placeholder: Placeholder) -> Bool {
-  @passed_over.get(placeholder.scheduler) is some(given_up) and given_up.unnoted.has(placeholder)
-}
-
-// Says whether an event ends this callback, by ending the wait for any to the same scheduler.
-pub spec fn Worker.gives_up(self, event: Event, placeholder: Placeholder) -> Bool {
-  event is :alarm(:give_up(expired))
-    and @awaited.has(expired)
-    and @awaited.has(placeholder)
-    and placeholder.scheduler == expired.scheduler
-}
-
-// Says whether these actions report giving up, and set an alarm to do so again.
-pub spec fn reports(actions: [Action], placeholder: Placeholder) -> Bool {
-  actions.has(:send(placeholder, :gave_up)) and any action in actions {
-    action is :set_alarm(_, :report_again(about, _)) and about == placeholder
-  }
-}
-
-// Says whether these actions call back, and set an alarm to do so again.
-pub spec fn calls_back(actions: [Action], placeholder: Placeholder, timing: Timing) -> Bool {
-  actions.has(:send(placeholder, :callback))
-    and actions.has(:set_alarm(timing.retry, :call_again(placeholder)))
-}
-
 pub fn Worker.handle(edit self, event: Event) -> List<Action> {
   proved require @uses_its_slots()
   claim @uses_its_slots()
+  claim rules.keeps_its_settings(old self, self)
+  claim rules.acts_on_its_records(self, event, result)
 
-  // It turns away exactly the new placeholders that find it full, and then does nothing else.
-  claim every placeholder: Placeholder {
-    result.has(:turn_away(placeholder))
-      == (event == :message(placeholder, :reserve) and (old self).turns_away(event))
-  }
+  claim rules.accepts_unless_full(old self, self, event, result)
+  claim rules.turns_away_if_full(old self, self, event, result)
+  claim rules.never_turns_away_what_it_could_serve(self, result)
 
-  claim if (old self).turns_away(event) { result.size == 1 and identical(self, old self) }
+  claim rules.keeps_its_placeholders(old self, self, event)
+  claim rules.only_moves_forward(old self, self, event)
+  claim rules.remembers_each_cancel(old self, self, event)
 
-  // Whatever is in its queue, it never turns away a placeholder that it could serve at once.
-  claim every placeholder: Placeholder {
-    if result.has(:turn_away(placeholder)) {
-      @running + @awaited.size == @slots or @is_passed_over(placeholder)
-    }
-  }
+  claim rules.times_each_wait(old self, self, result)
+  claim rules.repeats_callbacks(old self, self, event, result)
 
-  // The fixed wait. Each wait sets its alarm as it begins. When that rings, it's over, and so is
-  // every other wait for that scheduler. A placeholder is only waited for once, and never while its
-  // scheduler is passed over.
-  claim every placeholder, _ in @awaited {
-    (old @awaited).has(placeholder)
-      or (result.has(:set_alarm(old @timing.wait, :give_up(placeholder)))
-        and (old @stages).get(placeholder) is none | some(:queued)
-        and not @is_passed_over(placeholder))
-  }
+  claim rules.gives_up_on_time(old self, self, event, result)
+  claim rules.reports_until_noted(old self, self, event, result)
+  claim rules.prompts_one_report(old self, self, event, result)
 
-  claim every placeholder: Placeholder {
-    if (old self).gives_up(event, placeholder) {
-      not @awaited.has(placeholder)
-        and @is_passed_over(placeholder)
-        and @is_reporting(placeholder)
-        and reports(result, placeholder)
-    }
-  }
-
-  // A scheduler is passed over from when a wait for it runs out until it notes all those reports.
-  claim every placeholder: Placeholder {
-    @is_reporting(placeholder)
-      == ((old self).gives_up(event, placeholder)
-        or ((old self).is_reporting(placeholder) and event != :message(placeholder, :noted)))
-  }
-
-  claim @timing == old @timing and @slots == old @slots and @limit() == (old self).limit()
-
-  // A callback is repeated for as long as the wait lasts, and a report until it's noted.
-  claim every placeholder, _ in @awaited {
-    if not (old @awaited).has(placeholder) or event == :alarm(:call_again(placeholder)) {
-      calls_back(result, placeholder, @timing)
-    }
-  }
-
-  claim if event is :alarm(:report_again(placeholder, _)) and @is_reporting(placeholder) {
-    reports(result, placeholder)
-  }
-
-  // Noting any of the reports that were given up together prompts none. Any other message
-  // that isn't turned away prompts only the oldest that's left.
-  claim if event is :message(about, message) and not (old self).turns_away(event) {
-    every placeholder: Placeholder {
-      result.has(:send(placeholder, :gave_up))
-        == (@passed_over.get(about.scheduler) is some(given_up)
-          and not (message is :noted and given_up.oldest_first.has(about))
-          and given_up.oldest_unnoted() == placeholder)
-    }
-  }
-
-  // It starts exactly the tasks that it's granted while it waits for them.
-  claim every placeholder: Placeholder, task: Task {
-    result.has(:start(placeholder, task))
-      == (event == :message(placeholder, :grant(task)) and (old @awaited).has(placeholder))
-  }
-
-  claim result.count(action => action is :start(_, _)) <= 1
-  claim every action in result {
-    match action {
-      :start(placeholder, _) => @stages.get(placeholder) == :started
-      :send(placeholder, :callback) => @awaited.has(placeholder)
-      :send(placeholder, :gave_up) => @stages.get(placeholder) == :given_up
-      :send(placeholder, :queued) => event == :message(placeholder, :reserve)
-      :set_alarm(after, :give_up(_)) => after == @timing.wait
-      :set_alarm(_, _) | :turn_away(_) => true
-    }
-  }
-
-  // A task holds a slot from its start until its end, and nothing else counts as running.
-  claim @running == match event {
-    :message(placeholder, :grant(_)) if (old @awaited).has(placeholder) => old @running + 1
-    :task_finished if old @running > 0 => old @running - 1
-    else => old @running
-  }
-
-  // A placeholder starts at most one task, and none if the worker says that it gave up.
-  claim every placeholder, stage in old @stages {
-    if stage is :started | :canceled | :given_up { @stages.get(placeholder) == stage }
-  }
-
-  // It only knows of the placeholders that messages have named.
-  claim every placeholder, _ in @stages {
-    (old @stages).has(placeholder) or (event is :message(about, _) and about == placeholder)
-  }
-
-  // A cancel for one that it hasn't accepted is remembered for good, and so it's never queued.
-  claim every placeholder: Placeholder {
-    @canceled_early.includes(placeholder)
-      == ((old @canceled_early).includes(placeholder)
-        or (event == :message(placeholder, :cancel) and not (old @stages).has(placeholder)))
-  }
-
-  // A placeholder only moves forward, and only for a reason. One that's canceled is never waited
-  // for.
-  claim every placeholder, stage in @stages {
-    (old @stages).get(placeholder) == stage or match stage {
-      :queued => event == :message(placeholder, :reserve) and not (old @stages).has(placeholder)
-      :called =>
-        (old @stages).get(placeholder) == :queued or event == :message(placeholder, :reserve)
-      :started => event is :message(about, :grant(_)) and about == placeholder
-      :canceled => event == :message(placeholder, :cancel)
-      :given_up => (old self).gives_up(event, placeholder)
-    }
-  }
-
-  claim every placeholder, _ in old @stages { @stages.has(placeholder) }
-  claim if event is :message(placeholder, :reserve) and not (old self).turns_away(event) {
-    @knows(placeholder) and result.has(:send(placeholder, :queued))
-  }
-
-  claim if event is :message(placeholder, :cancel) {
-    @stages.get(placeholder) is some(:started | :canceled | :given_up)
-      or @canceled_early.includes(placeholder)
-  }
+  claim rules.starts_what_is_granted(old self, event, result)
+  claim rules.counts_running_tasks(old self, self, event)
 
   if event is :message(placeholder, :reserve)
       and @is_full_for(placeholder.scheduler)
@@ -304,10 +144,16 @@ pub fn Worker.handle(edit self, event: Event) -> List<Action> {
   actions + @fill_slots()
 }
 
+fn Worker.knows(self, placeholder: Placeholder) -> Bool {
+  claim result == rules.knows(self, placeholder)
+
+  @stages.has(placeholder) or @canceled_early.has(placeholder)
+}
+
 // Placeholders that are passed over take no room from other schedulers'. Otherwise they could keep
 // an idle worker full for a whole silence.
 fn Worker.is_full_for(self, scheduler: SchedulerId) -> Bool {
-  claim result == (@limit() is some(limit) and @in_the_way_of(scheduler) >= limit * @slots)
+  claim result == rules.is_full_for(self, scheduler)
 
   room = @room else return false
   var taken: Int = room.taken
@@ -315,7 +161,7 @@ fn Worker.is_full_for(self, scheduler: SchedulerId) -> Bool {
     invariant taken == @stages.count((placeholder, stage) => {
       stage is :queued
         and (placeholder.scheduler == scheduler
-          or not @is_passed_over(placeholder)
+          or not rules.passes_over(self, placeholder)
           or _rest.has(placeholder.scheduler))
     })
 
@@ -414,19 +260,23 @@ fn Worker.ring(edit self, alarm: Alarm) -> List<Action> {
   }
 }
 
+fn Worker.is_reporting(self, placeholder: Placeholder) -> Bool {
+  @passed_over.get(placeholder.scheduler) is some(given_up) and given_up.unnoted.has(placeholder)
+}
+
 // Gives up every outstanding callback to a scheduler, and reports each, oldest first.
 fn Worker.give_up_on(edit self, scheduler: SchedulerId) -> List<Action> {
   proved require any placeholder, _ in @awaited { placeholder.scheduler == scheduler }
-  claim @timing == old @timing and @slots == old @slots and @running == old @running
-  claim @limit() == (old self).limit() and identical(@canceled_early, old @canceled_early)
+  claim rules.keeps_its_settings(old self, self) and @running == old @running
+  claim identical(@canceled_early, old @canceled_early)
   claim every placeholder: Placeholder {
     if (old @awaited).has(placeholder) and placeholder.scheduler == scheduler {
       @stages.get(placeholder) == :given_up
-        and @is_reporting(placeholder)
-        and reports(result, placeholder)
+        and rules.is_reporting(self, placeholder)
+        and rules.reports(result, placeholder)
     } else {
       @stages.get(placeholder) == (old @stages).get(placeholder)
-        and @is_reporting(placeholder) == (old self).is_reporting(placeholder)
+        and rules.is_reporting(self, placeholder) == rules.is_reporting(old self, placeholder)
     }
   }
 
@@ -473,8 +323,8 @@ fn Worker.callbacks_to(self, scheduler: SchedulerId) -> List<Placeholder> {
 
 // Calls back about the next placeholder, for as long as there's one and a slot is free.
 fn Worker.fill_slots(edit self) -> List<Action> {
-  claim @timing == old @timing and @slots == old @slots and @running == old @running
-  claim @limit() == (old self).limit() and identical(@canceled_early, old @canceled_early)
+  claim rules.keeps_its_settings(old self, self) and @running == old @running
+  claim identical(@canceled_early, old @canceled_early)
   claim identical(@passed_over, old @passed_over)
     and only_calls_back(old @stages, @stages, result, @timing)
   claim @uses_its_slots()
@@ -506,7 +356,7 @@ spec fn only_calls_back(
     now.get(placeholder) == was.get(placeholder)
       or (was.get(placeholder) == :queued
         and now.get(placeholder) == :called
-        and calls_back(actions, placeholder, timing)
+        and rules.calls_back(actions, placeholder, timing)
         and actions.has(:set_alarm(timing.wait, :give_up(placeholder))))
   })
     and every action in actions {
@@ -529,7 +379,7 @@ fn report(placeholder: Placeholder, interval: Duration) -> List<Action> {
 }
 
 fn report_each(placeholders: [Placeholder], interval: Duration) -> List<Action> {
-  claim every placeholder in placeholders { reports(result, placeholder) }
+  claim every placeholder in placeholders { rules.reports(result, placeholder) }
   claim every action in result {
     (action is :send(placeholder, :gave_up) and placeholders.has(placeholder))
       or action is :set_alarm(_, :report_again(_, _))
