@@ -2,7 +2,7 @@
 import random
 
 pub const max_slots = 1024
-const racks_per_hint = 4
+const ranges_per_hint = 4
 
 pub type WorkerId = Int
 pub type SchedulerId = Int
@@ -13,49 +13,49 @@ pub data Machine { slots: Slots, labels: Labels }
 
 // The workers from one line of a workload, which are all alike. Their ids run from `start` up to
 // `end`, and each has this many slots.
-pub data Rack { start: u32, end: u32, slots: Slots }
+pub data WorkerRange { start: u32, end: u32, slots: Slots }
 
-pub fn Rack.has(self, worker: WorkerId) -> Bool { @start <= worker < @end }
+pub fn WorkerRange.has(self, worker: WorkerId) -> Bool { @start <= worker < @end }
 
 pub type Cluster {
-  // The claims speak of single workers, whose ids are their positions here. Only racks are stored.
+  // The claims speak of single workers, whose ids are their positions here. Only ranges are stored.
   pub readonly workers: ProofOnly<List<Machine>> = proof_only([]),
   pub readonly size: Size = 0,
-  racks: List<Rack> = [],
-  by_label: Map<Text, Set<Int>> = Map(),  // These are positions in `racks`.
+  ranges: List<WorkerRange> = [],
+  by_label: Map<Text, Set<Int>> = Map(),  // These are positions in `ranges`.
 }
-  claim @size == @workers.size == (@racks.last()?.end else 0)
-  claim every at, rack in @racks {
-    rack.start == (@racks.get(at - 1)?.end else 0) and rack.end <= @size
+  claim @size == @workers.size == (@ranges.last()?.end else 0)
+  claim every at, range in @ranges {
+    range.start == (@ranges.get(at - 1)?.end else 0) and range.end <= @size
   }
 
-  claim are_in_order(@racks)
+  claim are_in_order(@ranges)
   claim every worker in 0..@size {
-    any rack in @racks { rack.has(worker) }
+    any range in @ranges { range.has(worker) }
   }
-  claim every rack in @racks { has_its_slots(rack, @workers) }
+  claim every range in @ranges { has_its_slots(range, @workers) }
   claim every label: Text, at: Int {
-    if is_listed(@by_label, label, at) { 0 <= at < @racks.size }
+    if is_listed(@by_label, label, at) { 0 <= at < @ranges.size }
   }
 
-  claim every at, rack in @racks {
+  claim every at, range in @ranges {
     every label: Text, worker: WorkerId {
-      if rack.has(worker) {
+      if range.has(worker) {
         is_listed(@by_label, label, at) == @workers[worker].labels.has(label)
       }
     }
   }
 
-// No rack is empty, and each ends before any later one starts.
-spec fn are_in_order(racks: [Rack]) -> Bool {
-  every at, rack in racks {
-    rack.start < rack.end and every earlier in 0..at { racks[earlier].end <= rack.start }
+// No range is empty, and each ends before any later one starts.
+spec fn are_in_order(ranges: [WorkerRange]) -> Bool {
+  every at, range in ranges {
+    range.start < range.end and every earlier in 0..at { ranges[earlier].end <= range.start }
   }
 }
 
-spec fn has_its_slots(rack: Rack, workers: [Machine]) -> Bool {
+spec fn has_its_slots(range: WorkerRange, workers: [Machine]) -> Bool {
   every id, machine in workers {
-    if rack.has(id) { machine.slots == rack.slots }
+    if range.has(id) { machine.slots == range.slots }
   }
 }
 
@@ -75,8 +75,8 @@ pub fn Cluster.add_workers(edit self, count: Size, machine: Machine) {
   require count > 0
   claim @workers == old @workers + List.filled(count, machine)
 
-  added = @racks.size
-  @racks.push(Rack { start: u32(@size), end: u32(@size + count), slots: machine.slots })
+  added = @ranges.size
+  @ranges.push(WorkerRange { start: u32(@size), end: u32(@size + count), slots: machine.slots })
   @size += count
   @workers = proof_only(@workers + range_list(0, count).map(_ => machine))
   for done, label in machine.labels {
@@ -96,40 +96,41 @@ pub fn Cluster.slots_of_each(self) -> List<Slots> {
   claim every id, slots in result { slots == @workers[id].slots }
 
   var slots = List<Slots>()
-  for rack in @racks { slots.grow_to(rack.end, rack.slots) }
+  for range in @ranges { slots.grow_to(range.end, range.slots) }
   slots
 }
 
 // The workers that may run some task. The fewer slots they have, the more restricted the task is.
 // There's one of these for each set of labels, so it mustn't hold anything for each worker.
 pub type Eligible {
-  pub readonly racks: List<Rack>,
+  pub readonly ranges: List<WorkerRange>,
   pub readonly slots: Int,  // They have this many in all, which are numbered from 0 in their order.
-  first_slots: List<Int>,   // This is the number of each rack's first slot.
+  first_slots: List<Int>,   // This is the number of each range's first slot.
 
-  // The hints say which rack has slot 0, slot `stride` and so on. With many racks, a binary search
-  // for each draw would slow the whole run.
+  // The hints say which range has slot 0, slot `stride` and so on. With many ranges, a binary
+  // search for each draw would slow the whole run.
   stride: Int,
   hints: List<Int>,
 }
-  claim @racks.size > 0
-  claim @first_slots.size == @racks.size <= @slots
-  claim are_in_order(@racks)
-  claim numbers_the_slots(@racks, @first_slots, @slots)
+  claim @ranges.size > 0
+  claim @first_slots.size == @ranges.size <= @slots
+  claim are_in_order(@ranges)
+  claim numbers_the_slots(@ranges, @first_slots, @slots)
   claim @stride > 0 and every step, at in @hints {
     @first_slots.get(at) is some(first) and first <= step * @stride
   }
 
-spec fn numbers_the_slots(racks: [Rack], first_slots: [Int], slots: Int) -> Bool {
-  first_slots.size == racks.size
+spec fn numbers_the_slots(ranges: [WorkerRange], first_slots: [Int], slots: Int) -> Bool {
+  first_slots.size == ranges.size
     and (first_slots.get(0) else slots) == 0
-    and every at, rack in racks {
-      (first_slots.get(at + 1) else slots) == first_slots[at] + (rack.end - rack.start) * rack.slots
+    and every at, range in ranges {
+      (first_slots.get(at + 1) else slots)
+        == first_slots[at] + (range.end - range.start) * range.slots
     }
 }
 
 pub spec fn Eligible.includes(self, worker: WorkerId) -> Bool {
-  any rack in @racks { rack.has(worker) }
+  any range in @ranges { range.has(worker) }
 }
 
 // Returns the workers that have every one of these labels, or none if no worker does.
@@ -140,81 +141,82 @@ pub fn Cluster.eligible(self, needs: [Text]) -> Eligible? {
         and every label in needs { @workers[worker].labels.has(label) })
   }
 
-  // Each worker's slots are counted once, since an Eligible's racks never overlap.
+  // Each worker's slots are counted once, since an Eligible's ranges never overlap.
   claim if result is some(found) {
-    found.slots == found.racks.sum(rack => (rack.end - rack.start) * rack.slots)
-      and every rack in found.racks { has_its_slots(rack, @workers) }
+    found.slots == found.ranges.sum(range => (range.end - range.start) * range.slots)
+      and every range in found.ranges { has_its_slots(range, @workers) }
   }
 
   positions = @positions_with(needs)
-  racks = positions.map(at => @racks[at])
+  ranges = positions.map(at => @ranges[at])
 
-  // A worker with all the labels is in a rack that has them, and so that rack was found.
-  prove every at, rack in @racks {
+  // A worker with all the labels is in a range that has them, and so that range was found.
+  prove every at, range in @ranges {
     every worker: WorkerId {
-      if rack.has(worker) and every label in needs { @workers[worker].labels.has(label) } {
-        positions.has(at) and racks.has(rack)
+      if range.has(worker) and every label in needs { @workers[worker].labels.has(label) } {
+        positions.has(at) and ranges.has(range)
       }
     }
   }
 
-  if racks.is_empty() { return none }
-  Eligible(racks)
+  if ranges.is_empty() { return none }
+  Eligible(ranges)
 }
 
-// Finds the racks that have every one of these labels.
+// Finds the ranges that have every one of these labels.
 fn Cluster.positions_with(self, needs: [Text]) -> List<Int> {
   claim every at: Int {
     result.has(at)
-      == (0 <= at < @racks.size and every label in needs { is_listed(@by_label, label, at) })
+      == (0 <= at < @ranges.size and every label in needs { is_listed(@by_label, label, at) })
   }
 
   claim every later in 0..result.size {
     every earlier in 0..later { result[earlier] < result[later] }
   }
 
-  // Only the racks that have the rarest of the labels are looked at.
+  // Only the ranges that have the rarest of the labels are looked at.
   rarest =
-    needs.min_by(label => @by_label.get(label)?.size else 0) else return numbers_below(@racks.size)
+    needs.min_by(label => @by_label.get(label)?.size else 0) else return numbers_below(@ranges.size)
   candidates = @by_label.get(rarest) else return []
   candidates.keys().sorted().filter(at => needs.all(label => is_listed(@by_label, label, at)))
 }
 
-fn Eligible.new(take racks: List<Rack>) -> Eligible {
-  proved require racks.size > 0 and are_in_order(racks)
-  claim result.racks == racks
-  claim result.slots == racks.sum(rack => (rack.end - rack.start) * rack.slots)
+fn Eligible.new(take ranges: List<WorkerRange>) -> Eligible {
+  proved require ranges.size > 0 and are_in_order(ranges)
+  claim result.ranges == ranges
+  claim result.slots == ranges.sum(range => (range.end - range.start) * range.slots)
 
   var slots = 0, first_slots = List<Int>()
-  first_slots.reserve(racks.size)
-  for rack in racks {
+  first_slots.reserve(ranges.size)
+  for range in ranges {
     first_slots.push(slots)
-    slots += (rack.end - rack.start) * rack.slots
+    slots += (range.end - range.start) * range.slots
   }
 
-  stride = slots.ceil_div(racks.size) * racks_per_hint
+  stride = slots.ceil_div(ranges.size) * ranges_per_hint
   hints = List.filled_by(slots.ceil_div(stride), step => {
     first_slots.partition_point(first => first <= step * stride) - 1
   })
 
-  Eligible { racks, slots, first_slots, stride, hints }
+  Eligible { ranges, slots, first_slots, stride, hints }
 }
 
 pub fn Eligible.has(self, worker: WorkerId) -> Bool {
   claim result == @includes(worker)
 
-  @racks.get(@racks.partition_point(rack => rack.end <= worker)) is some(rack) and rack.has(worker)
+  @ranges.get(@ranges.partition_point(range => range.end <= worker)) is some(range)
+    and range.has(worker)
 }
 
 pub fn Eligible.owner_of(self, slot: Int) -> WorkerId {
   require 0 <= slot < @slots
   claim @includes(result)
 
-  // With one slot in each rack, there's no need to search.
-  if @slots == @racks.size { return @racks[slot].start }
+  // With one slot in each range, there's no need to search.
+  if @slots == @ranges.size { return @ranges[slot].start }
   var at = @hints[slot / @stride]
   while @first_slots.get(at + 1) is some(next) and next <= slot { at += 1 }
-  @racks[at].start + (slot - @first_slots[at]) / @racks[at].slots
+  @ranges[at].start + (slot - @first_slots[at]) / @ranges[at].slots
 }
 
 // Picks `count` slots at random, and only repeats one once all of them have been picked. Returns

@@ -12,7 +12,7 @@ pub const exact = Conditions {
 }
 
 pub fn ids_of(eligible: Eligible) -> List<WorkerId> {
-  eligible.racks.flat_map(rack => List.filled_by(rack.end - rack.start, at => rack.start + at))
+  eligible.ranges.flat_map(range => List.filled_by(range.end - range.start, at => range.start + at))
 }
 
 const max_tasks_with_limit = 30
