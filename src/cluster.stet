@@ -1,8 +1,7 @@
 // The workers, with their slots and the labels that decide where a task may run.
-import random
+import ./eligible { Eligible }
 
 pub const max_slots = 1024
-const ranges_per_hint = 4
 
 pub type WorkerId = Int
 pub type SchedulerId = Int
@@ -47,7 +46,7 @@ pub type Cluster {
   }
 
 // No range is empty, and each ends before any later one starts.
-spec fn are_in_order(ranges: [WorkerRange]) -> Bool {
+pub spec fn are_in_order(ranges: [WorkerRange]) -> Bool {
   every at, range in ranges {
     range.start < range.end and every earlier in 0..at { ranges[earlier].end <= range.start }
   }
@@ -100,39 +99,6 @@ pub fn Cluster.slots_of_each(self) -> List<Slots> {
   slots
 }
 
-// The workers that may run some task. The fewer slots they have, the more restricted the task is.
-// There's one of these for each set of labels, so it mustn't hold anything for each worker.
-pub type Eligible {
-  pub readonly ranges: List<WorkerRange>,
-  pub readonly slots: Int,  // They have this many in all, which are numbered from 0 in their order.
-  first_slots: List<Int>,   // This is the number of each range's first slot.
-
-  // The hints say which range has slot 0, slot `stride` and so on. With many ranges, a binary
-  // search for each draw would slow the whole run.
-  stride: Int,
-  hints: List<Int>,
-}
-  claim @ranges.size > 0
-  claim @first_slots.size == @ranges.size <= @slots
-  claim are_in_order(@ranges)
-  claim numbers_the_slots(@ranges, @first_slots, @slots)
-  claim @stride > 0 and every step, at in @hints {
-    @first_slots.get(at) is some(first) and first <= step * @stride
-  }
-
-spec fn numbers_the_slots(ranges: [WorkerRange], first_slots: [Int], slots: Int) -> Bool {
-  first_slots.size == ranges.size
-    and (first_slots.get(0) else slots) == 0
-    and every at, range in ranges {
-      (first_slots.get(at + 1) else slots)
-        == first_slots[at] + (range.end - range.start) * range.slots
-    }
-}
-
-pub spec fn Eligible.includes(self, worker: WorkerId) -> Bool {
-  any range in @ranges { range.has(worker) }
-}
-
 // Returns the workers that have every one of these labels, or none if no worker does.
 pub fn Cluster.eligible(self, needs: [Text]) -> Eligible? {
   claim every worker: WorkerId {
@@ -179,82 +145,4 @@ fn Cluster.positions_with(self, needs: [Text]) -> List<Int> {
     needs.min_by(label => @by_label.get(label)?.size else 0) else return numbers_below(@ranges.size)
   candidates = @by_label.get(rarest) else return []
   candidates.keys().sorted().filter(at => needs.all(label => is_listed(@by_label, label, at)))
-}
-
-fn Eligible.new(take ranges: List<WorkerRange>) -> Eligible {
-  proved require ranges.size > 0 and are_in_order(ranges)
-  claim result.ranges == ranges
-  claim result.slots == ranges.sum(range => (range.end - range.start) * range.slots)
-
-  var slots = 0, first_slots = List<Int>()
-  first_slots.reserve(ranges.size)
-  for range in ranges {
-    first_slots.push(slots)
-    slots += (range.end - range.start) * range.slots
-  }
-
-  stride = slots.ceil_div(ranges.size) * ranges_per_hint
-  hints = List.filled_by(slots.ceil_div(stride), step => {
-    first_slots.partition_point(first => first <= step * stride) - 1
-  })
-
-  Eligible { ranges, slots, first_slots, stride, hints }
-}
-
-pub fn Eligible.has(self, worker: WorkerId) -> Bool {
-  claim result == @includes(worker)
-
-  @ranges.get(@ranges.partition_point(range => range.end <= worker)) is some(range)
-    and range.has(worker)
-}
-
-pub fn Eligible.owner_of(self, slot: Int) -> WorkerId {
-  require 0 <= slot < @slots
-  claim @includes(result)
-
-  // With one slot in each range, there's no need to search.
-  if @slots == @ranges.size { return @ranges[slot].start }
-  var at = @hints[slot / @stride]
-  while @first_slots.get(at + 1) is some(next) and next <= slot { at += 1 }
-  @ranges[at].start + (slot - @first_slots[at]) / @ranges[at].slots
-}
-
-// Picks `count` slots at random, and only repeats one once all of them have been picked. Returns
-// their workers.
-pub fn Eligible.sample(self, count: Size, edit rng: random.Rng) -> List<WorkerId> {
-  claim result.size == count
-  claim every worker in result { @includes(worker) }
-
-  var picked = List<WorkerId>()
-  while picked.size < count {
-    for slot in draw_different(min(count - picked.size, @slots), @slots, edit rng) {
-      picked.push(@owner_of(slot))
-    }
-  }
-
-  picked
-}
-
-// Draws different numbers below a limit. Rng.sample would need a list of every slot for each set of
-// labels, so this starts a Fisher-Yates shuffle, and only stores the numbers that it has moved.
-fn draw_different(count: Size, limit: Int, edit rng: random.Rng) -> List<Int> {
-  require count <= limit
-  claim result.size == count
-  claim every at, number in result { 0 <= number < limit and not result[..at].has(number) }
-
-  var drawn = List<Int>(), moved = Map<Int, Int>()
-  for at in 0..count {
-    // The numbers that are left are all different, and none has been drawn.
-    invariant every left in at..limit {
-      0 <= (moved.get(left) else left) < limit
-        and not drawn.has(moved.get(left) else left)
-        and every other in at..left { (moved.get(other) else other) != (moved.get(left) else left) }
-    }
-
-    chosen = at + rng.below(limit - at)
-    drawn.push(moved.get(chosen) else chosen)
-    moved[chosen] = moved.get(at) else at
-  }
-
-  drawn
 }

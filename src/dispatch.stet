@@ -10,6 +10,7 @@ import random { Rng }
 import ./cluster { SchedulerId }
 import ./ledger { Answer, Ledger }
 import ./protocol { Placeholder, ToScheduler, ToWorker }
+import ./sampling { sample }
 import ./scheduler_rules as rules
 import ./workload { Count, Group, JobId }
 
@@ -206,7 +207,7 @@ fn Dispatch.place(edit self, pool: Size, count: Size, edit rng: Rng) -> List<Sen
   }
 
   var sends = List<Send>()
-  for done, worker in @ledger.pools[pool].group.workers.sample(count, edit rng) {
+  for done, worker in sample(@ledger.pools[pool].group.workers, count, edit rng) {
     invariant every at: Int {
       @open_for(at) == (old self).open_for(at) + if at == pool { done } else { 0 }
     }

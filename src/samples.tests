@@ -1,5 +1,6 @@
 // Workloads and conditions that several modules' tests share.
-import ./cluster { Eligible, WorkerId }
+import ./cluster { WorkerId }
+import ./eligible { Eligible }
 import ./experiment { Conditions }
 import ./network { Faults }
 

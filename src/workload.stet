@@ -1,6 +1,7 @@
 // What the user supplies: a cluster and the jobs to run on it. README.md describes the format.
 import time
-import ./cluster { Cluster, Eligible, Labels, Machine, SchedulerId, Slots, max_slots }
+import ./cluster { Cluster, Labels, Machine, SchedulerId, Slots, max_slots }
+import ./eligible { Eligible }
 import ./silence { Silence, Silences }
 
 const default_schedulers = 2
