@@ -16,6 +16,8 @@ pub data WorkerRange { start: u32, end: u32, slots: Slots }
 
 pub fn WorkerRange.has(self, worker: WorkerId) -> Bool { @start <= worker < @end }
 
+pub fn WorkerRange.slot_count(self) -> Int { (@end - @start) * @slots }
+
 pub type Cluster {
   // The claims speak of single workers, whose ids are their positions here. Only ranges are stored.
   pub readonly workers: ProofOnly<List<Machine>> = proof_only([]),

@@ -2,8 +2,6 @@
 // drawn at random.
 import ./cluster { WorkerId, WorkerRange, are_in_order }
 
-const ranges_per_hint = 4
-
 // The fewer slots these workers have, the more restricted their task is. There's one of these for
 // each set of labels, so it mustn't hold anything for each worker.
 pub type Eligible {
@@ -11,10 +9,11 @@ pub type Eligible {
   pub readonly slots: Int,  // They have this many in all, which are numbered from 0 in their order.
   first_slots: List<Int>,   // This is the number of each range's first slot.
 
-  // The hints say which range has slot 0, slot `stride` and so on. With many ranges, a binary
-  // search for each draw would slow the whole run.
+  // The hints say which range has slot 0, slot `stride`, slot `2 * stride` and so on. The stride is
+  // an average range's slots, so a slot is usually in its hint's range or the next. With 60,000
+  // ranges, a binary search for each draw would make the whole run a tenth slower.
   stride: Int,
-  hints: List<Int>,
+  hints: List<u32>,
 }
   claim @ranges.size > 0
   claim @first_slots.size == @ranges.size <= @slots
@@ -42,17 +41,20 @@ pub fn Eligible.new(take ranges: List<WorkerRange>) -> Eligible {
   claim result.ranges == ranges
   claim result.slots == ranges.sum(range => (range.end - range.start) * range.slots)
 
-  var slots = 0, first_slots = List<Int>()
+  slots = ranges.sum(range => range.slot_count())
+  stride = slots.ceil_div(ranges.size)
+  var first_slots = List<Int>(), hints = List<u32>(), next_slot = 0
   first_slots.reserve(ranges.size)
-  for range in ranges {
-    first_slots.push(slots)
-    slots += (range.end - range.start) * range.slots
-  }
+  hints.reserve(ranges.size)
+  for at, range in ranges {
+    invariant next_slot == ranges[..at].sum(earlier => earlier.slot_count())
+    invariant numbers_the_slots(ranges[..at], first_slots, next_slot)
+    invariant hints.size * stride >= next_slot
 
-  stride = slots.ceil_div(ranges.size) * ranges_per_hint
-  hints = List.filled_by(slots.ceil_div(stride), step => {
-    first_slots.partition_point(first => first <= step * stride) - 1
-  })
+    first_slots.push(next_slot)
+    next_slot += range.slot_count()
+    while hints.size * stride < next_slot { hints.push(u32(at)) }
+  }
 
   Eligible { ranges, slots, first_slots, stride, hints }
 }
@@ -64,13 +66,12 @@ pub fn Eligible.has(self, worker: WorkerId) -> Bool {
     and range.has(worker)
 }
 
+// Finds the worker that has a slot. The search starts from the nearest hint at or before it.
 pub fn Eligible.owner_of(self, slot: Int) -> WorkerId {
   require 0 <= slot < @slots
   claim @includes(result)
 
-  // With one slot in each range, there's no need to search.
-  if @slots == @ranges.size { return @ranges[slot].start }
-  var at = @hints[slot / @stride]
+  var at: Int = @hints[slot / @stride]
   while @first_slots.get(at + 1) is some(next) and next <= slot { at += 1 }
   @ranges[at].start + (slot - @first_slots[at]) / @ranges[at].slots
 }
