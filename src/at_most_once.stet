@@ -5,12 +5,13 @@
 // exceptions: nobody hears of a grant, or that a worker gave up, unless that was sent.
 import random
 import ./cluster { SchedulerId, Slots, WorkerId }
+import ./count { Count }
 import ./dispatch
 import ./ledger { Entry, Ledger }
 import ./protocol { Placeholder, Timing }
 import ./scheduler { Scheduler }
 import ./worker { Worker }
-import ./workload { Count, Group, JobId, Task }
+import ./workload { Group, JobId, Task }
 
 pub data Run { entry: Entry, task: Task, placeholder: Placeholder }
 

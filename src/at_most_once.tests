@@ -1,4 +1,4 @@
-import ./workload
+import ./samples { workload_of }
 
 const timing = Timing { retry: 3ms, wait: 10ms }
 
@@ -8,7 +8,7 @@ fn System.open(self, id: SchedulerId, job: JobId) -> List<Placeholder> {
 
 // The proof would say nothing if tasks couldn't run in its system.
 test "a task whose first grant is held up runs elsewhere, and only there" {
-  groups = workload.parse("workers 2\njob a at 0s 1s").jobs[0].groups
+  groups = workload_of("workers 2\njob a at 0s 1s").jobs[0].groups
   task = groups[0].tasks[0]
   var system = System(1, [1, 1], 2, timing, 1)
   system.submit(0, 0, groups)
@@ -31,7 +31,7 @@ test "a task whose first grant is held up runs elsewhere, and only there" {
 }
 
 test "several schedulers' jobs can share a worker" {
-  jobs = workload.parse("workers 1\njob a at 0s 1s\njob b at 0s 2s\njob c at 0s 3s").jobs
+  jobs = workload_of("workers 1\njob a at 0s 1s\njob b at 0s 2s\njob c at 0s 3s").jobs
   var system = System(2, [1], 1, timing, 1)
   for id, job in jobs { system.submit(job.scheduler, id, job.groups) }
   placeholders = system.open(0, 0) + system.open(1, 1) + system.open(0, 2)

@@ -8,11 +8,12 @@
 //   can turn millions away, and a record of each would take gigabytes.
 import random { Rng }
 import ./cluster { SchedulerId }
+import ./count { Count }
 import ./ledger { Answer, Ledger }
 import ./protocol { Placeholder, ToScheduler, ToWorker }
 import ./sampling { sample }
 import ./scheduler_rules as rules
-import ./workload { Count, Group, JobId }
+import ./workload { Group, JobId }
 
 pub type Event =
   | message(ToScheduler)

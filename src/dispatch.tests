@@ -1,11 +1,11 @@
 import random
-import ./workload
+import ./samples { workload_of }
 
 // A job with two placeholders for each task, on four workers. Only worker 3 has a GPU.
 type Bench { dispatch: Dispatch, first: List<Placeholder>, rng: Rng }
 
 fn Bench.new(tasks: Str) -> Bench {
-  job = workload.parse("workers 3\nworkers 1 gpu\njob a at 0s {tasks}").jobs[0]
+  job = workload_of("workers 3\nworkers 1 gpu\njob a at 0s {tasks}").jobs[0]
   var rng = random.new(1)
   (dispatch, sends) = start(0, 0, job.groups, 2, edit rng)
   expect sends.all(send => send.message is :reserve)

@@ -1,9 +1,10 @@
 // What the two ways of placing tasks have in common: the conditions of a run, and how it's scored.
 import random { Rng }
 import ./cluster { SchedulerId }
+import ./count { Count }
 import ./network { Faults, Network, Span }
 import ./protocol { Timing }
-import ./workload { Count, Task, Workload }
+import ./workload { Task, Workload }
 
 pub data Conditions {
   faults: Faults,

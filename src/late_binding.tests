@@ -1,10 +1,10 @@
 import ./network { Faults, Traffic }
 import ./onlooker { Onlooker }
+import ./parser
 import ./samples { Few, Sample, SmallSample, TinySample, exact }
-import ./workload
 
 fn simulation_of(text: Str, conditions: Conditions) -> Simulation {
-  Simulation(Frozen.of(workload.parse(text)), conditions)
+  Simulation(Frozen.of(parser.parse(text, conditions.probes)), conditions)
 }
 
 fn completions(text: Str, conditions: Conditions = exact) -> List<Duration?> {

@@ -1,9 +1,9 @@
-import ./workload
+import ./samples { workload_of }
 
 // Worker 0 is plain, 1 and 2 have an SSD, and 3 has a GPU too.
 fn ledger_of(tasks: Str) -> Ledger {
   text = "workers 1\nworkers 2 ssd\nworkers 1 ssd gpu\njob a at 0s {tasks}"
-  Ledger(workload.parse(text).jobs[0].groups)
+  Ledger(workload_of(text).jobs[0].groups)
 }
 
 fn at_worker(worker: Int, number: Int) -> Placeholder {
@@ -38,7 +38,7 @@ test "of two groups that are equally restricted, the one that's named first goes
 
 test "restriction counts slots, and not labels" {
   text = "workers 2 a b c\nworkers 1 a b\njob a at 0s 1s:a,b 1s:c"
-  var ledger = Ledger(workload.parse(text).jobs[0].groups)
+  var ledger = Ledger(workload_of(text).jobs[0].groups)
   expect ledger.ask(0, 0) == 1
 }
 
@@ -49,7 +49,7 @@ test "three one-slot workers are scarcer than two with five slots, and tie with 
     (2, "1s:gpu 1s:ssd", 0),
   ] {
     text = "workers 1 gpu ssd\nworkers 1x{slots} ssd\nworkers 2 gpu\njob a at 0s {tasks}"
-    var ledger = Ledger(workload.parse(text).jobs[0].groups)
+    var ledger = Ledger(workload_of(text).jobs[0].groups)
     expect ledger.ask(0, 0) == first
   }
 }

@@ -3,13 +3,15 @@
 import cli
 import io
 import system
+import ./count { Count }
 import ./experiment { Conditions }
 import ./late_binding { Happening }
 import ./network { ClockOverflow, Faults, Loss, Percent, Span }
+import ./parser
 import ./random_placement
 import ./report { Outcome }
 import ./timeline
-import ./workload { Count, Workload }
+import ./workload { Workload }
 
 // Simulates the jobs in FILE, or in standard input, and compares their completion times under late
 // binding and under random placement.
@@ -67,7 +69,7 @@ fn read_workload(file: cli.File?, probes: Count) -> Workload {
   }
 
   text = input.utf8() else fail Failure { exit_code: 1, message: "the input isn't UTF-8" }
-  workload.parse(text.trim_prefix("\u{feff}"), probes) catch e {
+  parser.parse(text.trim_prefix("\u{feff}"), probes) catch e {
     fail Failure { exit_code: 1, message: e.message }
   }
 }

@@ -1,8 +1,8 @@
+import ./parser
 import ./samples { Sample, SmallSample, exact }
-import ./workload
 
 fn run(text: Str, conditions: Conditions = exact) -> Simulation {
-  var simulation = Simulation(Frozen.of(workload.parse(text)), conditions)
+  var simulation = Simulation(Frozen.of(parser.parse(text, conditions.probes)), conditions)
   simulation.run()
   simulation
 }

@@ -1,7 +1,7 @@
 // Counts the placeholders that are waiting their turn in a limited queue. The queue's own length
 // won't do, since a canceled placeholder stays there until it's reached.
 import ./cluster { SchedulerId }
-import ./workload { Count }
+import ./count { Count }
 
 pub type Room {
   pub readonly limit: Count,  // This many may wait for each of the worker's slots.

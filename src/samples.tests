@@ -3,6 +3,8 @@ import ./cluster { WorkerId }
 import ./eligible { Eligible }
 import ./experiment { Conditions }
 import ./network { Faults }
+import ./parser
+import ./workload { Workload }
 
 // Every message takes exactly 1ms, so completion times can be worked out by hand.
 pub const exact = Conditions {
@@ -11,6 +13,8 @@ pub const exact = Conditions {
   wait: 10ms,
   seed: 1,
 }
+
+pub fn workload_of(text: Str) -> Workload { parser.parse(text, exact.probes) }
 
 pub fn ids_of(eligible: Eligible) -> List<WorkerId> {
   eligible.ranges.flat_map(range => List.filled_by(range.end - range.start, at => range.start + at))

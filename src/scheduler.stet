@@ -2,10 +2,11 @@
 // queues, and each of its jobs is dispatched on its own.
 import random { Rng }
 import ./cluster { SchedulerId }
+import ./count { Count }
 import ./dispatch { Dispatch, Event, Send }
 import ./protocol { Placeholder, Timing, ToWorker }
 import ./scheduler_rules as rules
-import ./workload { Count, Group, JobId }
+import ./workload { Group, JobId }
 
 pub type Action =
   | send(Placeholder, ToWorker)

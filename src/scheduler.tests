@@ -1,8 +1,8 @@
 import random
-import ./workload
+import ./samples { workload_of }
 
 test "a scheduler keeps its jobs apart, and expects a reply for each placeholder" {
-  jobs = workload.parse("workers 1\njob a at 0s 1s\njob b at 0s 2s").jobs
+  jobs = workload_of("workers 1\njob a at 0s 1s\njob b at 0s 2s").jobs
   var scheduler = Scheduler(7, 1, Timing { retry: 3ms, wait: 10ms }, random.new(1))
   a = Placeholder { scheduler: 7, job: 0, number: 0, worker: 0 }
   b = Placeholder { ..a, job: 1 }

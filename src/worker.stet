@@ -4,13 +4,14 @@
 // gives up its callbacks to that scheduler, and reports each with a `gave_up` message. It then
 // passes over that scheduler's placeholders until every one of those reports has been `noted`.
 import ./cluster { SchedulerId, Slots }
+import ./count { Count }
 import ./give_ups { GiveUps, PassedOver }
 import ./placeholder_set { PlaceholderSet }
 import ./protocol { Placeholder, Timing, ToScheduler, ToWorker }
 import ./room { Room }
 import ./worker_queue { Queue }
 import ./worker_rules as rules
-import ./workload { Count, Task }
+import ./workload { Task }
 
 // A report is repeated less and less often, down to once in this many retry intervals.
 const max_backoff = 16

@@ -1,4 +1,4 @@
-import ./samples { Kind, Sample, ids_of }
+import ./samples { Kind, Sample, ids_of, workload_of }
 
 const sample = """
   # Three plain workers, and one with a GPU.
@@ -17,7 +17,7 @@ const sample = """
   """
 
 test "a job's tasks are numbered in order, and grouped by what they need" {
-  job = parse(sample).jobs[0]
+  job = workload_of(sample).jobs[0]
   expect job.name == "first" and job.task_count() == 5
   expect job.groups.map(group => ids_of(group.workers)) == [[0, 1, 2, 3], [3]]
   expect job.groups[0].tasks.map(task => (task.number, task.duration))
@@ -27,7 +27,7 @@ test "a job's tasks are numbered in order, and grouped by what they need" {
 
 // The proofs take these groups as given, so this is what ties them to the user's labels.
 test "each task is read once, into the group of workers that have its labels" (generated: Sample) {
-  work = parse(generated.text())
+  work = workload_of(generated.text())
   workers = generated.workers()
   expect work.jobs.size == generated.jobs().size
   for id, written in generated.jobs() {
@@ -52,24 +52,25 @@ test "each task is read once, into the group of workers that have its labels" (g
 
 test "there are two schedulers unless the workload says otherwise" {
   text = "workers 1\njob a at 0s 1s\njob b at 0s 1s\njob c at 0s 1s"
-  expect parse(text).jobs.map(job => job.scheduler) == [0, 1, 0]
+  expect workload_of(text).jobs.map(job => job.scheduler) == [0, 1, 0]
 }
 
 test "times are rounded down to a microsecond, and a count has 32 bits" {
-  expect parse("workers 1\njob a at 1.9us 1s").jobs[0].arrival == 1us
-  expect parse("schedulers 4294967295\nworkers 1\njob a at 0s via 4294967294 1s").jobs[0].scheduler
-    == 4294967294
+  expect workload_of("workers 1\njob a at 1.9us 1s").jobs[0].arrival == 1us
+  expect workload_of(
+    "schedulers 4294967295\nworkers 1\njob a at 0s via 4294967294 1s"
+  ).jobs[0].scheduler == 4294967294
   expect complaint("schedulers 4294967296")
     == "line 1: '4294967296' isn't a count from 1 to 4294967295"
 }
 
 test "jobs go to the schedulers in turn, unless they name one" {
-  expect parse(sample).jobs.map(job => (job.scheduler, job.arrival))
+  expect workload_of(sample).jobs.map(job => (job.scheduler, job.arrival))
     == [(0, 0ms), (2, 20ms), (2, 5ms), (0, 5ms)]
 }
 
 test "a silence includes its start and not its end" {
-  work = parse(sample)
+  work = workload_of(sample)
   expect work.silence_at(0, 10ms) is none and work.silence_at(1, 9ms) is none
   expect work.silence_at(1, 10ms) == Silence { start: 10ms, end: 40ms }
   expect work.silence_at(1, 20ms) == Silence { start: 10ms, end: 40ms }
@@ -78,7 +79,7 @@ test "a silence includes its start and not its end" {
 }
 
 fn complaint(text: Str) -> Text {
-  _ = parse(text) catch problem { return problem.message }
+  _ = workload_of(text) catch problem { return problem.message }
   "accepted"
 }
 
@@ -117,7 +118,7 @@ test "a mistake is reported with its line" {
 }
 
 test "a worker has from 1 to 1024 slots, and one if its line doesn't say" {
-  work = parse("workers 2x8 gpu\nworkers 1\nworkers 1x1\nworkers 1x1024\njob a at 0s 1s:gpu")
+  work = workload_of("workers 2x8 gpu\nworkers 1\nworkers 1x1\nworkers 1x1024\njob a at 0s 1s:gpu")
   expect work.cluster.slots_of_each() == [8, 8, 1, 1, 1024]
   expect ids_of(work.jobs[0].groups[0].workers) == [0, 1]
   for slots in ["0", "", "3x4", "1025", "-1", "+2", "1.5", "99999999999999999999"] {
@@ -165,5 +166,5 @@ test "a comment never takes part of a word" (pieces: List<Piece>) {
   }
 
   expect complaint(written) == complaint(meant)
-  if complaint(meant) == "accepted" { expect parse(written).jobs == parse(meant).jobs }
+  if complaint(meant) == "accepted" { expect workload_of(written).jobs == workload_of(meant).jobs }
 }
