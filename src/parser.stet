@@ -1,30 +1,38 @@
 // Reads a workload from its text. README.md describes the format.
 import time
-import ./cluster { Labels, Machine, SchedulerId, Slots, max_slots }
+import ./cluster { Cluster, Labels, Machine, SchedulerId, Slots, max_slots }
 import ./count { Count }
 import ./eligible { Eligible }
 import ./silence { Silence, Silences }
-import ./workload { Group, Job, Task, Workload }
+import ./workload { Group, Job, JobId, Task, Workload }
 
+const default_schedulers = 2
 const max_workers = 100_000_000
 const max_placeholders = 100_000_000  // This limits the tasks times `--probes`.
 
 pub data Invalid { message: Text }
 
-// Tasks that have yet to be added to a job's group. They differ from the first only in their
-// numbers.
-type Pending { group: Int, first: Task, count: Count }
+// Some tasks that are all alike, written as in 4x100ms:gpu,ssd.
+type Batch {
+  job: JobId,
+  count: Count,
+  duration: Duration,
+  needs: Size,  // This is the position of their labels in the parser's `eligible`.
+}
 
 type Parser {
   probes: Count,
-  workload: Workload = Workload {},
+  schedulers: Count = default_schedulers,
+  cluster: Cluster = Cluster(),
+  jobs: List<Job> = [],
   job_names: Set<Text> = Set(),
   silences: Map<SchedulerId, List<Silence>> = Map(),
   eligible: Map<Labels, Frozen<Eligible>> = Map(),  // Jobs with the same needs share these.
-  task_count: Int = 0,
 
-  // No task is made until the whole workload is known to be within the limits.
-  pending: List<Pending> = [],
+  // The jobs have no tasks until every line has been read, and only these batches stand for them.
+  // So a workload that's too large is refused before it takes much memory.
+  batches: List<Batch> = [],
+  task_count: Int = 0,
 }
 
 // `probes` only decides how many tasks are too many.
@@ -36,14 +44,8 @@ pub fn parse(text: Str, probes: Count) -> Workload {
     }
   }
 
-  if parser.workload.jobs.is_empty() { fail Invalid { message: "there are no jobs" } }
-  for id, written in parser.silences { parser.workload.silences[id] = Silences(written) }
-  for Pending { group, first, count } in parser.pending {
-    tasks = List.filled_by(count, at => Task { ..first, number: first.number + at })
-    parser.workload.jobs[first.job].groups[group].tasks.append(tasks)
-  }
-
-  parser.workload
+  if parser.jobs.is_empty() { fail Invalid { message: "there are no jobs" } }
+  parser.into_workload()
 }
 
 fn without_comment(line: Str) -> Str {
@@ -60,7 +62,7 @@ fn Parser.read_line(edit self, words: [Str]) {
     [] => {}
     ["schedulers", count] => {
       @check_cluster_may_change()
-      @workload.schedulers = parse_count(count)
+      @schedulers = parse_count(count)
     }
     ["workers", amount, ..] => {
       @check_cluster_may_change()
@@ -71,7 +73,7 @@ fn Parser.read_line(edit self, words: [Str]) {
       @add_job(name, parse_time(arrival), @parse_scheduler(scheduler), words[6..])
     }
     ["job", name, "at", arrival, ..] => {
-      @add_job(name, parse_time(arrival), @workload.jobs.size % @workload.schedulers, words[4..])
+      @add_job(name, parse_time(arrival), @jobs.size % @schedulers, words[4..])
     }
     ["silence", scheduler, "from", start] => @add_silence(scheduler, parse_time(start), none)
     ["silence", scheduler, "from", start, "to", end] => {
@@ -88,7 +90,7 @@ fn Parser.read_line(edit self, words: [Str]) {
 // Jobs and silences are checked against the cluster as they're read, so it mustn't change
 // afterward.
 fn Parser.check_cluster_may_change(self) {
-  if not (@workload.jobs.is_empty() and @silences.is_empty()) {
+  if not (@jobs.is_empty() and @silences.is_empty()) {
     fail Invalid { message: "schedulers and workers have to come first" }
   }
 }
@@ -98,11 +100,21 @@ fn too_large(what: Str, limit: Int) -> Invalid {
 }
 
 fn Parser.add_workers(edit self, count: Count, machine: Machine) {
-  if @workload.cluster.size + count > max_workers { fail too_large("workers", max_workers) }
-  @workload.cluster.add_workers(count, machine)
+  if @cluster.size + count > max_workers { fail too_large("workers", max_workers) }
+  @cluster.add_workers(count, machine)
 }
 
-fn Parser.add_job(edit self, name: Str, arrival: Duration, scheduler: SchedulerId, batches: [Str]) {
+fn Parser.add_job(edit self, name: Str, arrival: Duration, scheduler: SchedulerId, tasks: [Str]) {
+  @add_job_name(name)
+  if tasks.is_empty() { fail Invalid { message: "job {name} has no tasks" } }
+  for word in tasks { @add_batch(word) }
+
+  // This comes last, so that a line with another mistake is refused for that one.
+  @check_task_limit()
+  @jobs.push(Job { name, arrival, scheduler, groups: [] })
+}
+
+fn Parser.add_job_name(edit self, name: Str) {
   if name.chars.any(c => c.is_unsafe_to_print()) {
     fail Invalid { message: "a job's name can't have control characters" }
   }
@@ -110,25 +122,38 @@ fn Parser.add_job(edit self, name: Str, arrival: Duration, scheduler: SchedulerI
   if not @job_names.add(name) {
     fail Invalid { message: "there's already a job named {name}" }
   }
+}
 
-  if batches.is_empty() { fail Invalid { message: "job {name} has no tasks" } }
-
-  job = @workload.jobs.size
-  var groups = Map<Labels, Group>(), next_number = 0
-  for word in batches {
-    batch = parse_batch(word)
-    group = groups.position_or_insert(batch.needs, Group { workers: @workers_with(batch.needs) })
-    first = Task { job, number: next_number, duration: batch.duration }
-    @pending.push(Pending { group, first, count: batch.count })
-    next_number += batch.count
+// Adds a batch to the job that's being read.
+fn Parser.add_batch(edit self, word: Str) {
+  (amount, listed) = word.cut(':')
+  labels: Labels = if listed is some(names) { parse_labels(names.split(',').list()) } else { [] }
+  (count, duration) = match amount.cut('x') {
+    (number, some(each)) => (parse_count(number), parse_time(each))
+    (only, none) => (1, parse_time(only))
   }
 
-  @task_count += next_number
+  needs = @find_eligible(labels)
+  @batches.push(Batch { job: @jobs.size, count, duration, needs })
+  @task_count += count
+}
+
+// Finds the workers that have all these labels, and returns their position in `eligible`.
+fn Parser.find_eligible(edit self, labels: Labels) -> Size {
+  if @eligible.position(labels) is some(known) { return known }
+  if @cluster.size == 0 {
+    fail Invalid { message: "there are no workers before this job" }
+  }
+
+  workers = @cluster.eligible(labels)
+    else fail Invalid { message: "no worker has {labels.join(" and ")}" }
+  @eligible.position_or_insert(labels, Frozen.of(workers))
+}
+
+fn Parser.check_task_limit(self) {
   if @task_count > max_placeholders / @probes {
     fail too_large("tasks times --probes", max_placeholders)
   }
-
-  @workload.jobs.push(Job { name, arrival, scheduler, groups: groups.values() })
 }
 
 fn Parser.add_silence(edit self, scheduler: Str, start: Duration, end: Duration?) {
@@ -140,22 +165,9 @@ fn Parser.add_silence(edit self, scheduler: Str, start: Duration, end: Duration?
   @silences.get_or_insert(id, []).push(Silence { start, end })
 }
 
-fn Parser.workers_with(edit self, needs: Labels) -> Frozen<Eligible> {
-  if @eligible.get(needs) is some(known) { return known }
-  if @workload.cluster.size == 0 {
-    fail Invalid { message: "there are no workers before this job" }
-  }
-
-  found = @workload.cluster.eligible(needs)
-    else fail Invalid { message: "no worker has {needs.join(" and ")}" }
-  workers = Frozen.of(found)
-  @eligible[needs] = workers
-  workers
-}
-
 fn Parser.parse_scheduler(self, word: Str) -> SchedulerId {
-  if word.parse_digits(10) is some(id) and id < @workload.schedulers { return id }
-  fail Invalid { message: "{word} isn't a scheduler from 0 to {@workload.schedulers - 1}" }
+  if word.parse_digits(10) is some(id) and id < @schedulers { return id }
+  fail Invalid { message: "{word} isn't a scheduler from 0 to {@schedulers - 1}" }
 }
 
 // Reads a number of workers and the slots that each has, written as in 100x8.
@@ -163,18 +175,6 @@ fn parse_workers(word: Str) -> (Count, Slots) {
   match word.cut('x') {
     (count, some(slots)) => (parse_count(count), parse_slots(slots))
     (count, none) => (parse_count(count), 1)
-  }
-}
-
-// Some tasks that are all alike, written as in 4x100ms:gpu,ssd.
-type Batch { count: Count, duration: Duration, needs: Labels }
-
-fn parse_batch(word: Str) -> Batch {
-  (amount, labels) = word.cut(':')
-  needs: Labels = if labels is some(listed) { parse_labels(listed.split(',').list()) } else { [] }
-  match amount.cut('x') {
-    (count, some(each)) => Batch { count: parse_count(count), duration: parse_time(each), needs }
-    (only, none) => Batch { count: 1, duration: parse_time(only), needs }
   }
 }
 
@@ -207,4 +207,29 @@ fn parse_slots(word: Str) -> Slots {
 fn parse_time(word: Str) -> Duration {
   if time.parse_duration(word) is some(duration) and duration >= 0s { return duration }
   fail Invalid { message: "'{word}' isn't a time such as 0ms, 250us or 1.5s" }
+}
+
+fn Parser.into_workload(take self) -> Workload {
+  var workload = Workload { cluster: take @cluster, jobs: take @jobs }
+  for batches in @batches.chunks_by(batch => batch.job) {
+    workload.jobs[batches[0].job].groups = make_groups(batches, @eligible)
+  }
+
+  for id, written in @silences { workload.silences[id] = Silences(written) }
+  workload
+}
+
+// Makes one job's tasks, numbered in the order of its line, and groups them by their needs.
+fn make_groups(batches: [Batch], eligible: Map<Labels, Frozen<Eligible>>) -> List<Group> {
+  var groups = List<Group>(), positions = Map<Size, Int>(), first = 0
+  for Batch { job, count, duration, needs } in batches {
+    at = positions.get_or_insert(needs, groups.size)
+    if at == groups.size { groups.push(Group { workers: eligible.value_at(needs) }) }
+    tasks = List.filled_by(count, offset => Task { job, number: first + offset, duration })
+    groups[at].tasks.append(tasks)
+    first += count
+  }
+
+  groups.shrink_to_fit()  // Spare room would add up over many small jobs.
+  groups
 }

@@ -1,10 +1,7 @@
 // What the user supplies: a cluster and the jobs to run on it.
 import ./cluster { Cluster, SchedulerId }
-import ./count { Count }
 import ./eligible { Eligible }
 import ./silence { Silence, Silences }
-
-const default_schedulers = 2
 
 // A job's id is its position in the workload's `jobs`.
 pub type JobId = Int
@@ -19,8 +16,7 @@ pub data Group { workers: Frozen<Eligible>, tasks: List<Task> = [] }
 pub data Job { name: Text, arrival: Duration, scheduler: SchedulerId, groups: List<Group> }
 
 pub data Workload {
-  cluster: Cluster = Cluster(),
-  schedulers: Count = default_schedulers,
+  cluster: Cluster,
   jobs: List<Job> = [],
   silences: Map<SchedulerId, Silences> = Map(),
 }
