@@ -7,11 +7,20 @@ const slots: [u8] = embed "../examples/slots.jobs"
 const readme: [u8] = embed "../README.md"
 const two_jobs = "workers 1\njob first at 0ms 2x100ms\njob second at 1s 50ms\n"
 
-// Every message takes exactly 1ms.
-const exact = "--delay 1ms --jitter 0s --loss 0 --duplicates 0"
+// Every message takes exactly 1ms. It arrives once with `exact`, and twice with `doubled`.
+const steady = "--delay 1ms --jitter 0s --loss 0"
+const exact = "{steady} --duplicates 0"
+const doubled = "{steady} --duplicates 100"
 
 fn with_tool(scene: fn()) {
   scenarios.run(main, autostart: false, files: [("photos", photos)], scene)
+}
+
+// Checks that the command succeeds, and prints exactly this.
+fn expect_output(options: Str, input: Str, stdout: Str) {
+  with_tool(() => {
+    expect run_command(options, input) == CommandResult { stdout }
+  })
 }
 
 fn refusal(exit_code: u8, message: Str) -> CommandResult {
@@ -37,8 +46,8 @@ test "a run that can be worked out by hand" with scenarios {
     messages repeated              0        0
 
     """
+  expect_output(exact, two_jobs, expected)
   with_tool(() => {
-    expect run_command(exact, input: two_jobs) == CommandResult { stdout: expected }
     expect run_command(exact, input: "\u{feff}{two_jobs}").stdout == expected
     expect run_command("{exact} --summary", input: two_jobs).stdout == expected.cut_text("\n\n").1
     expect run_command("{exact} --until 1s", input: two_jobs).stdout.contains("unfinished")
@@ -220,7 +229,7 @@ test "a worker with two slots has two callbacks outstanding" with scenarios {
     workers 1x2
     job a at 0ms 10ms 20ms 5ms
     """
-  stdout = """
+  expected = """
          0.000  scheduler 0 takes job a
          0.000  scheduler 0 -> worker 0: reserve a/p0
          0.000  scheduler 0 -> worker 0: reserve a/p1
@@ -264,9 +273,7 @@ test "a worker with two slots has two callbacks outstanding" with scenarios {
     messages repeated              0       0
 
     """
-  with_tool(() => {
-    expect run_command("{exact} --probes 2 --trace", input) == CommandResult { stdout }
-  })
+  expect_output("{exact} --probes 2 --trace", input, expected)
 }
 
 test "short tasks don't wait behind a long one while another slot is free" with scenarios {
@@ -277,7 +284,7 @@ test "short tasks don't wait behind a long one while another slot is free" with 
     job short at 5ms 3x10ms:gpu
     job scan at 5ms 4x20ms:ssd
     """
-  stdout = """
+  expected = """
     job    tasks  arrival ms  longest task ms  late binding ms  random ms
     long       1       0.000          100.000          103.000    101.000
     short      3       5.000           10.000           37.000     31.000
@@ -294,9 +301,7 @@ test "short tasks don't wait behind a long one while another slot is free" with 
     messages repeated              0        0
 
     """
-  with_tool(() => {
-    expect run_command("{exact} --probes 2", input) == CommandResult { stdout }
-  })
+  expect_output("{exact} --probes 2", input, expected)
 }
 
 test "repeated messages don't run a task in a second slot" with scenarios {
@@ -304,7 +309,7 @@ test "repeated messages don't run a task in a second slot" with scenarios {
     workers 1x1024
     job a at 0ms 3x10ms
     """
-  stdout = """
+  expected = """
     job  tasks  arrival ms  longest task ms  late binding ms  random ms
     a        3       0.000           10.000           13.000     11.000
 
@@ -319,10 +324,7 @@ test "repeated messages don't run a task in a second slot" with scenarios {
     messages repeated             18       9
 
     """
-  with_tool(() => {
-    expect run_command("--delay 1ms --jitter 0s --loss 0 --duplicates 100 --probes 1", input)
-      == CommandResult { stdout }
-  })
+  expect_output("{doubled} --probes 1", input, expected)
 }
 
 test "a task that fewer slots can run goes first, though more workers can" with scenarios {
@@ -332,7 +334,7 @@ test "a task that fewer slots can run goes first, though more workers can" with 
     workers 2 gpu
     job a at 0ms 3x30ms:gpu 5x30ms:ssd
     """
-  stdout = """
+  expected = """
     job  tasks  arrival ms  longest task ms  late binding ms   random ms
     a        8       0.000           30.000       unfinished  unfinished
 
@@ -343,12 +345,10 @@ test "a task that fewer slots can run goes first, though more workers can" with 
     messages repeated             0       0
 
     """
-  with_tool(() => {
-    expect run_command("{exact} --probes 1 --until 20ms", input) == CommandResult { stdout }
-  })
+  expect_output("{exact} --probes 1 --until 20ms", input, expected)
 }
 
-test "a silence frees every slot that waits for it at once, until all reports are answered"
+test "a silence frees every slot that waits for it at once, until all reports are noted"
     with scenarios {
   input = """
     workers 1x2
@@ -357,7 +357,7 @@ test "a silence frees every slot that waits for it at once, until all reports ar
     job c at 8ms via 1 2x5ms
     silence 0 from 9ms to 30ms
     """
-  stdout = """
+  expected = """
          0.000  scheduler 1 takes job a
          0.000  scheduler 1 -> worker 0: reserve a/p0
          0.000  scheduler 1 -> worker 0: reserve a/p1
@@ -450,9 +450,7 @@ test "a silence frees every slot that waits for it at once, until all reports ar
     messages repeated              0       0
 
     """
-  with_tool(() => {
-    expect run_command("{exact} --probes 1 --trace", input) == CommandResult { stdout }
-  })
+  expect_output("{exact} --probes 1 --trace", input, expected)
 }
 
 test "a task that's running carries on when its scheduler is gone for good" with scenarios {
@@ -463,7 +461,7 @@ test "a task that's running carries on when its scheduler is gone for good" with
     job c at 8ms via 1 2x5ms
     silence 0 from 5.5ms
     """
-  stdout = """
+  expected = """
     job  tasks  arrival ms  longest task ms  late binding ms  random ms
     a        1       0.000           50.000           53.000     51.000
     b        4       5.000            5.000       unfinished     11.000
@@ -481,12 +479,11 @@ test "a task that's running carries on when its scheduler is gone for good" with
     The times only cover the 2 jobs that finished both ways.
 
     """
-  with_tool(() => {
-    expect run_command("{exact} --probes 1", input) == CommandResult { stdout }
-  })
+  expect_output("{exact} --probes 1", input, expected)
 }
 
-test "one-slot workers run as they did before there were slots" with scenarios {
+// This fails if workers or faults are drawn in another way, or in another order.
+test "a seed keeps its exact results, with labels, loss and a silence" with scenarios {
   input = """
     workers 3x1
     workers 2x1 gpu
@@ -494,7 +491,7 @@ test "one-slot workers run as they did before there were slots" with scenarios {
     job b at 5ms 3x10ms
     silence 0 from 15ms to 60ms
     """
-  stdout = """
+  expected = """
     job  tasks  arrival ms  longest task ms  late binding ms  random ms
     a        6       0.000           30.000          109.747     90.555
     b        3       5.000           10.000           54.431     95.555
@@ -510,18 +507,16 @@ test "one-slot workers run as they did before there were slots" with scenarios {
     messages repeated              1       0
 
     """
-  with_tool(() => {
-    expect run_command("--loss 20 --seed 3", input) == CommandResult { stdout }
-  })
+  expect_output("--loss 20 --seed 3", input, expected)
 }
 
-test "a second answer to a report prompts no other" with scenarios {
+test "noting a report a second time prompts no other" with scenarios {
   input = """
     workers 1x2
     job a at 0ms 2x5ms
     silence 0 from 1.5ms to 11.5ms
     """
-  stdout = """
+  expected = """
          0.000  scheduler 0 takes job a
          0.000  scheduler 0 -> worker 0: reserve a/p0 (repeated)
          0.000  scheduler 0 -> worker 0: reserve a/p1 (repeated)
@@ -596,10 +591,7 @@ test "a second answer to a report prompts no other" with scenarios {
     messages repeated            38      12
 
     """
-  options = "--delay 1ms --jitter 0s --loss 0 --duplicates 100 --probes 1 --until 13ms --trace"
-  with_tool(() => {
-    expect run_command(options, input) == CommandResult { stdout }
-  })
+  expect_output("{doubled} --probes 1 --until 13ms --trace", input, expected)
 }
 
 test "reports don't multiply when every message is repeated" with scenarios {
@@ -608,7 +600,7 @@ test "reports don't multiply when every message is repeated" with scenarios {
     job a at 0s 20x10ms
     silence 0 from 1.5ms to 110ms
     """
-  stdout = """
+  expected = """
     job  tasks  arrival ms  longest task ms  late binding ms  random ms
     a       20       0.000           10.000          190.000     31.000
 
@@ -623,10 +615,7 @@ test "reports don't multiply when every message is repeated" with scenarios {
     messages repeated            953     120
 
     """
-  options = "--delay 1ms --jitter 0s --loss 0 --duplicates 100 --probes 2"
-  with_tool(() => {
-    expect run_command(options, input) == CommandResult { stdout }
-  })
+  expect_output("{doubled} --probes 2", input, expected)
 }
 
 test "a placeholder that's turned away is canceled and replaced when its reply is due"
@@ -635,7 +624,7 @@ test "a placeholder that's turned away is canceled and replaced when its reply i
     workers 1
     job a at 0ms 3x4.5ms
     """
-  stdout = """
+  expected = """
          0.000  scheduler 0 takes job a
          0.000  scheduler 0 -> worker 0: reserve a/p0
          0.000  scheduler 0 -> worker 0: reserve a/p1
@@ -679,10 +668,7 @@ test "a placeholder that's turned away is canceled and replaced when its reply i
     messages repeated              0       0
 
     """
-  options = "{exact} --probes 1 --queue 1 --trace"
-  with_tool(() => {
-    expect run_command(options, input) == CommandResult { stdout }
-  })
+  expect_output("{exact} --probes 1 --queue 1 --trace", input, expected)
 }
 
 test "--queue is a limit for each slot" with scenarios {
@@ -690,7 +676,7 @@ test "--queue is a limit for each slot" with scenarios {
     workers 1x2
     job a at 0ms 4x10ms
     """
-  stdout = """
+  expected = """
          0.000  scheduler 0 takes job a
          0.000  scheduler 0 -> worker 0: reserve a/p0
          0.000  scheduler 0 -> worker 0: reserve a/p1
@@ -723,10 +709,7 @@ test "--queue is a limit for each slot" with scenarios {
     messages repeated             0       0
 
     """
-  options = "{exact} --probes 2 --until 2ms --queue 2 --trace"
-  with_tool(() => {
-    expect run_command(options, input) == CommandResult { stdout }
-  })
+  expect_output("{exact} --probes 2 --until 2ms --queue 2 --trace", input, expected)
 }
 
 test "a canceled placeholder takes no room" with scenarios {
@@ -735,7 +718,7 @@ test "a canceled placeholder takes no room" with scenarios {
     job a at 0ms 9.5ms
     job b at 5ms 5ms
     """
-  stdout = """
+  expected = """
          0.000  scheduler 0 takes job a
          0.000  scheduler 0 -> worker 0: reserve a/p0
          0.000  scheduler 0 -> worker 0: reserve a/p1
@@ -778,10 +761,7 @@ test "a canceled placeholder takes no room" with scenarios {
     messages repeated              0       0
 
     """
-  options = "{exact} --probes 2 --queue 1 --trace"
-  with_tool(() => {
-    expect run_command(options, input) == CommandResult { stdout }
-  })
+  expect_output("{exact} --probes 2 --queue 1 --trace", input, expected)
 }
 
 test "a full worker answers a placeholder that it knows, and turns away each copy of a new one"
@@ -790,7 +770,7 @@ test "a full worker answers a placeholder that it knows, and turns away each cop
     workers 1
     job a at 0ms 3x10ms
     """
-  stdout = """
+  expected = """
          0.000  scheduler 0 takes job a
          0.000  scheduler 0 -> worker 0: reserve a/p0 (repeated)
          0.000  scheduler 0 -> worker 0: reserve a/p1 (repeated)
@@ -813,11 +793,7 @@ test "a full worker answers a placeholder that it knows, and turns away each cop
     messages repeated             8       9
 
     """
-  options =
-    "--delay 1ms --jitter 0s --loss 0 --duplicates 100 --probes 1 --until 1ms --queue 1 --trace"
-  with_tool(() => {
-    expect run_command(options, input) == CommandResult { stdout }
-  })
+  expect_output("{doubled} --probes 1 --until 1ms --queue 1 --trace", input, expected)
 }
 
 test "a later job can get into a full queue before an earlier one" with scenarios {
@@ -827,7 +803,7 @@ test "a later job can get into a full queue before an earlier one" with scenario
     job b at 2.5ms 10ms
     job c at 12.2ms 10ms
     """
-  stdout = """
+  expected = """
     job  tasks  arrival ms  longest task ms  late binding ms  random ms
     a        2       0.000           10.000           25.000     21.000
     b        1       2.500           10.000           46.500     28.500
@@ -844,10 +820,7 @@ test "a later job can get into a full queue before an earlier one" with scenario
     messages repeated              0       0
 
     """
-  options = "{exact} --probes 1 --queue 1"
-  with_tool(() => {
-    expect run_command(options, input) == CommandResult { stdout }
-  })
+  expect_output("{exact} --probes 1 --queue 1", input, expected)
 }
 
 test "a limit that's never reached changes nothing" with scenarios {
@@ -882,9 +855,7 @@ test "a comment may start a line or follow a tab, and x8 is a label" with scenar
     messages repeated              0       0
 
     """
-  with_tool(() => {
-    expect run_command("{exact} --probes 1", input) == CommandResult { stdout: expected }
-  })
+  expect_output("{exact} --probes 1", input, expected)
 }
 
 const too_many_workers = "the run is too large: its workers come to more than 100,000,000"
@@ -922,10 +893,7 @@ test "a run that's exactly at the limit is allowed" with scenarios {
     messages repeated             0       0
 
     """
-  with_tool(() => {
-    expect run_command("{exact} --probes 25000000 --until 1ms", input)
-      == CommandResult { stdout: expected }
-  })
+  expect_output("{exact} --probes 25000000 --until 1ms", input, expected)
 }
 
 type Margin = Int where -2 <= it <= 2
@@ -997,7 +965,5 @@ test "a job with via still uses up a turn" with scenarios {
     messages repeated              0       0
 
     """
-  with_tool(() => {
-    expect run_command("{exact} --probes 1", input) == CommandResult { stdout: expected }
-  })
+  expect_output("{exact} --probes 1", input, expected)
 }
