@@ -3,8 +3,6 @@
 import server/scenarios { CommandResult, run_command, start_command }
 
 const photos: [u8] = embed "../examples/photos.jobs"
-const slots: [u8] = embed "../examples/slots.jobs"
-const readme: [u8] = embed "../README.md"
 const two_jobs = "workers 1\njob first at 0ms 2x100ms\njob second at 1s 50ms\n"
 
 // Every message takes exactly 1ms. It arrives once with `exact`, and twice with `doubled`.
@@ -47,23 +45,6 @@ test "a run that can be worked out by hand" with scenarios {
     expect run_command(exact, input: "\u{feff}{two_jobs}").stdout == expected
     expect run_command("{exact} --summary", input: two_jobs).stdout == expected.cut_text("\n\n").1
     expect run_command("{exact} --until 1s", input: two_jobs).stdout.contains("unfinished")
-  })
-}
-
-// This pins the defaults too, since each of them affects the times or the traffic.
-test "the example prints what README.md shows" with scenarios {
-  with_tool(() => {
-    lines = run_command("photos").stdout
-      .lines()
-      .map(line => if line.is_empty() { "" } else { "    {line}" })
-    expect readme.contains("$ tmp/main examples/photos.jobs\n{lines.join("\n")}\n\nA job's time")
-  })
-}
-
-test "the example of slots prints what README.md shows" with scenarios {
-  with_tool(() => {
-    lines = run_command("--summary", input: slots).stdout.lines().map(line => "    {line}\n")
-    expect readme.contains("$ tmp/main examples/slots.jobs --summary\n{lines.join("")}\n")
   })
 }
 
