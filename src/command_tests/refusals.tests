@@ -32,6 +32,13 @@ test "a bad option or a missing file exits with 2" with scenarios {
   })
 }
 
+test "a wait that's no longer than an average round trip is refused" with scenarios {
+  with_tool(() => {
+    expect run_command("--delay 4ms --jitter 2ms", input: "workers 1\njob a at 0s 1ms\n")
+      == refusal(2, "--wait has to be longer than an average round trip, which is 10ms")
+  })
+}
+
 test "a bad workload exits with 1" with scenarios {
   with_tool(() => {
     expect run_command("", input: "workers 1\njob a at 0s 1s:gpu")
@@ -53,6 +60,13 @@ test "a # inside a word is refused" with scenarios {
   })
 }
 
+test "a no-break space is part of a word, so a comment can't follow it" with scenarios {
+  with_tool(() => {
+    expect run_command("", input: "workers 1\njob a at 0s 1ms\u{a0}# pasted\n")
+      == refusal(1, "line 2: a comment needs a space before its #")
+  })
+}
+
 const too_many_workers = "the run is too large: its workers come to more than 100,000,000"
 
 const too_many_tasks =
@@ -71,6 +85,13 @@ test "a run that's too large is refused" with scenarios {
       expect run_command("", input: "workers 2\nworkers {count}\njob a at 0s 1ms\n")
         == refusal(1, "line 2: {too_many_workers}")
     }
+  })
+}
+
+test "a line that's too large and has another mistake is refused for that mistake" with scenarios {
+  input = "workers 1 gpu\nworkers 1 ssd\njob a at 0s 200000000x1ms 1ms:ssd,gpu\n"
+  with_tool(() => {
+    expect run_command("", input) == refusal(1, "line 3: no worker has gpu and ssd")
   })
 }
 

@@ -16,6 +16,34 @@ test "jobs that a silence holds up are taken in the order that they arrived" wit
   })
 }
 
+test "it doesn't matter in what order jobs and silences are written" with scenarios {
+  input = """
+    schedulers 1
+    workers 1
+    job b at 60ms 100ms
+    job a at 10ms 100ms
+    silence 0 from 50ms to 200ms
+    silence 0 from 0s to 100ms
+    """
+  expected = """
+    job  tasks  arrival ms  longest task ms  late binding ms  random ms
+    b        1      60.000          100.000          345.000    341.000
+    a        1      10.000          100.000          293.000    291.000
+
+                        late binding   random
+    jobs finished             2 of 2   2 of 2
+    mean ms                  319.000  316.000
+    median ms                293.000  291.000
+    95th percentile ms       345.000  341.000
+    slowest ms               345.000  341.000
+    messages sent                  8        4
+    messages lost                  0        0
+    messages repeated              0        0
+
+    """
+  expect_output("{exact} --probes 1", input, expected)
+}
+
 // The worker calls back at 1ms.
 test "--wait says when a worker gives up" with scenarios {
   input = "workers 1\njob a at 0s 5ms\nsilence 0 from 1ms"
@@ -27,6 +55,33 @@ test "--wait says when a worker gives up" with scenarios {
         == ["{time}  worker 0 -> scheduler 0: gave up a/p0"]
     }
   })
+}
+
+test "a scheduler that's gone for good delays another's job by one --wait" with scenarios {
+  input = """
+    workers 1
+    job a at 0s 10ms
+    job b at 1ms 100ms
+    silence 0 from 1.5ms
+    """
+  expected = """
+    job  tasks  arrival ms  longest task ms  late binding ms  random ms
+    a        1       0.000           10.000       unfinished     11.000
+    b        1       1.000          100.000          127.000    110.000
+
+                        late binding   random
+    jobs finished             1 of 2   2 of 2
+    mean ms                  127.000  110.000
+    median ms                127.000  110.000
+    95th percentile ms       127.000  110.000
+    slowest ms               127.000  110.000
+    messages sent                 16        4
+    messages lost                  0        0
+    messages repeated              0        0
+    The times only cover the 1 job that finished both ways.
+
+    """
+  expect_output("{exact} --probes 1 --wait 25ms", input, expected)
 }
 
 test "a task that's running carries on when its scheduler is gone for good" with scenarios {
