@@ -2,13 +2,14 @@
 # Makes each part of a workload very large in turn, and runs it through the built program, $PROGRAM.
 # Each run takes a few seconds, and would take minutes if its time grew with the square of n.
 set -eu
+. "$(dirname "$0")/helpers.sh"
 
 # Takes a title, and the awk statements that print a workload.
 expect_quick() {
+  echo "$1"
   awk -v n=200000 "BEGIN { $2 }" > jobs
-  timeout 60 "$PROGRAM" jobs --summary > out || { echo "$1: too slow, or failed"; exit 1; }
-  awk '$1 == "jobs" { ok = $3 == $5 && $6 == $8 } END { exit !ok }' out \
-    || { echo "$1: $(cat out)"; exit 1; }
+  expect_exit 0 timeout 60 "$PROGRAM" jobs --summary
+  expect_all_finished "$(grep -c '^job ' jobs)"
 }
 
 expect_quick 'a pause after each job' '

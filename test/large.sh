@@ -1,6 +1,7 @@
 #!/bin/sh
 # Runs large workloads through the built program, $PROGRAM.
 set -eu
+. "$(dirname "$0")/helpers.sh"
 
 # A million tasks keep 10,000 workers 80% busy, and one scheduler is silent for a tenth of a second.
 awk 'BEGIN {
@@ -12,7 +13,7 @@ awk 'BEGIN {
 }' > busy
 "$PROGRAM" busy --summary > out
 cat out
-grep -q 'jobs finished  *10000 of 10000  *10000 of 10000$' out
+expect_all_finished 10000
 
 # Late binding is at least three times as fast, and no job can beat its own tasks.
 awk '$1 == "mean" { is_fast = 100 < $3 && $3 * 3 < $4 } END { exit !is_fast }' out
@@ -20,12 +21,12 @@ awk '$1 == "mean" { is_fast = 100 < $3 && $3 * 3 < $4 } END { exit !is_fast }' o
 # One worker has a very long queue, and often gives up on its scheduler. That mustn't make each step
 # take time in proportion to the queue.
 printf 'workers 1\njob a at 0s 100000x10ms\n' | "$PROGRAM" --summary --loss 30 > out
-grep -q 'jobs finished  *1 of 1  *1 of 1$' out
+expect_all_finished 1
 
 # Nor must deciding whether it's full. Half of these placeholders are canceled while they're queued.
 printf 'workers 1\njob a at 0s 200000x10ms\n' \
   | timeout 60 "$PROGRAM" --summary --queue 4294967295 > out
-grep -q 'jobs finished  *1 of 1  *1 of 1$' out
+expect_all_finished 1
 
 # Short queues fill up, and one scheduler goes for good. Only its tenth of the jobs may be unfinished.
 { head -n 3004 busy; echo 'silence 0 from 1s'; } > limited

@@ -1,16 +1,15 @@
 #!/bin/sh
 # Measures the peak memory of the built program, $PROGRAM.
 set -eu
+. "$(dirname "$0")/helpers.sh"
 
 env time -f %M -o peak true || { echo 'this needs GNU time' > "$SKIP_FILE"; exit 0; }
 
 # Takes an exit code and options, and runs the workload in the file jobs. Sets mb to its peak memory.
 measure() {
-  expected_code=$1
+  exit_code=$1
   shift
-  code=0
-  env time -f %M -o peak "$PROGRAM" jobs "$@" > out 2> err || code=$?
-  [ "$code" = "$expected_code" ] || { echo "unexpected exit code $code: $(cat err)"; exit 1; }
+  expect_exit "$exit_code" env time -f %M -o peak "$PROGRAM" jobs "$@"
   mb=$(($(tail -n 1 peak) * 1024 / 1000000))
 }
 
@@ -149,7 +148,7 @@ for lines in \
 do
   printf '%b\n' "$lines" > jobs
   measure 1 --until 0s
-  grep -q 'the run is too large' err || { echo "the wrong refusal: $(cat err)"; status=1; }
+  expect_text err 'the run is too large'
   expect_under "$(cat err)" 50
 done
 

@@ -2,6 +2,7 @@
 # Runs a million tasks through the built program, $PROGRAM, on workers with many slots. That should
 # take about as long as on 64,000 workers with one each. Twice as long is allowed, for a busy machine.
 set -eu
+. "$(dirname "$0")/helpers.sh"
 
 # Takes the workers, and prints how many seconds their run took.
 seconds_on() {
@@ -13,7 +14,7 @@ seconds_on() {
   }' > jobs
   start=$(date +%s)
   "$PROGRAM" jobs --summary > out
-  grep -q 'jobs finished  *10000 of 10000  *10000 of 10000$' out || { cat out >&2; exit 1; }
+  expect_all_finished 10000
   echo $(($(date +%s) - start))
 }
 
