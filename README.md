@@ -160,7 +160,7 @@ So passing each event to the right node, carrying out its actions and ringing al
 - That a worker serves its placeholders in order, that the oldest report goes first and is the one that's prompted, and how long it leaves between reports.
 - Reading the options and the workload, which includes comments, the limits on size and giving each task its own number.
 - The network's faults, the rest of random placement, the report and the trace. Both examples above are tests.
-- That runs stay quick with 200,000 jobs, workers, silences or labels (test/growth.sh), with many slots (test/slots.sh), and with a long limited queue (test/large.sh).
+- That runs stay quick with 200,000 jobs, workers, silences or labels (test/growth.sh), with many slots (test/slots.sh), and with a long limited queue (test/long_limited_queue.sh).
 - That varied labels, full queues and a refusal for size take little memory (test/memory.sh, which needs GNU time).
 - That a scheduler's return from a silence doesn't flood the network with reports.
 

@@ -27,3 +27,15 @@ expect_all_finished() {
   grep -q "^jobs finished  *$1 of $1  *$1 of $1\$" out \
     || fail "expected $1 finished jobs, but got: $(tail out)"
 }
+
+# Takes a number of jobs, and prints a workload that keeps 10,000 workers 80% busy. Each job has 100
+# tasks, and one of the ten schedulers is silent for a tenth of a second.
+busy_workload() {
+  awk -v jobs="$1" 'BEGIN {
+    print "schedulers 10"
+    print "workers 9000"
+    print "workers 1000 gpu"
+    print "silence 3 from 2s to 2.1s"
+    for (j = 0; j < jobs; j++) printf "job j%d at %dus 95x100ms 5x100ms:gpu\n", j, j * 1250
+  }'
+}
