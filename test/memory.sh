@@ -20,9 +20,22 @@ expect_under() {
   [ "$mb" -lt "$2" ] || { echo "$1: took $mb MB, and should take under $2"; status=1; }
 }
 
-# Takes a title and what cksum prints for the output.
-expect_output() {
-  [ "$(cksum < out)" = "$2" ] || { echo "$1: the output changed: $(tail out)"; status=1; }
+# Takes a title, and what `cksum` prints for the whole output, which is its CRC and its size.
+#
+# These show that saving memory changed no answer, without keeping a megabyte of output here. They
+# weren't worked out independently. Each is of this program's own output, from when that run still
+# took gigabytes: at commit 1c296d3 for the labels, and at b0f455e for the two with --queue.
+#
+# Only renew one for a change that's meant to alter a seed's results. Check that change against the
+# readable outputs in src/main.tests and src/command_tests/ first. Then run
+# `stet test --scripts --only memory`, and copy the new checksum from the failure's message.
+expect_checksum() {
+  actual=$(cksum < out)
+  if [ "$actual" != "$2" ]; then
+    echo "$1: the output's checksum is '$actual', and should be '$2'. It ends:"
+    tail out
+    status=1
+  fi
 }
 
 # Prints a line of workers for each label, which lack just that one, and then jobs that each need a
@@ -45,7 +58,7 @@ five_label_jobs() {
 five_label_jobs 20 3200 10000 ms 100ms > jobs
 measure 0
 expect_under '10,000 sets of labels' 300
-expect_output '10,000 sets of labels' '4212263509 700530'
+expect_checksum '10,000 sets of labels' '4212263509 700530'
 
 five_label_jobs 13 25000 1287 s 1ms > jobs
 measure 0 --delay 1ms --jitter 0s --loss 0 --duplicates 0 --probes 1 --summary
@@ -103,12 +116,12 @@ awk 'BEGIN {
 }' > jobs
 measure 0 --queue 1
 expect_under 'short queues at 105% load' 1000
-expect_output 'short queues at 105% load' '4212864325 280494'
+expect_checksum 'short queues at 105% load' '4212864325 280494'
 
 printf 'workers 1\njob a at 0s 4x1h\n' > jobs
 measure 0 --queue 1
 expect_under 'a worker that stays full for hours' 1000
-expect_output 'a worker that stays full for hours' '920545752 566'
+expect_checksum 'a worker that stays full for hours' '920545752 566'
 
 # Takes a seed, and prints far more work than its workers can queue.
 drawn_overload() {
