@@ -144,7 +144,9 @@ fn Dispatch.answer(edit self, placeholder: Placeholder, edit rng: Rng) -> List<S
   proved require @has_left(placeholder) and @is_in_order()
   claim @is_in_order()
   claim rules.cancels_what_it_closes(old self, self, placeholder, :message(:callback), result)
+  claim rules.only_cancels_for_a_reason(old self, self, placeholder, :message(:callback), result)
   claim rules.only_workers_confirm(old self, self, placeholder, :message(:callback))
+  claim rules.reserves_what_it_opens(old self, self, result)
 
   // The ledger knows nothing of cancels, and would hand this placeholder a task. Its worker would
   // never run that task if the cancel reached it first.
@@ -174,6 +176,8 @@ fn Dispatch.take_back(edit self, placeholder: Placeholder, edit rng: Rng) -> Lis
   claim @is_in_order()
   claim every other, _ in old @open { other == placeholder or @open.has(other) }
   claim rules.only_workers_confirm(old self, self, placeholder, :message(:gave_up))
+  claim rules.replaces_what_is_lost(old self, self, placeholder, :message(:gave_up))
+  claim rules.reserves_what_it_opens(old self, self, result)
 
   // Once it's closed, a callback that this report overtook can't get a task that nobody will run.
   var sends = [Send { placeholder, message: :noted }] + @replace(placeholder, edit rng)
