@@ -2,7 +2,7 @@
 // options and the trace. Each other subject has a file in command_tests/, which uses these helpers.
 import server/scenarios { CommandResult, run_command, start_command }
 
-const photos: [u8] = embed "../examples/photos.jobs"
+pub const photos: [u8] = embed "../examples/photos.jobs"
 const two_jobs = "workers 1\njob first at 0ms 2x100ms\njob second at 1s 50ms\n"
 
 // Every message takes exactly 1ms. It arrives once with `exact`, and twice with `doubled`.
