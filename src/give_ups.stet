@@ -5,7 +5,8 @@ import ./cluster { SchedulerId }
 import ./protocol { Placeholder }
 
 // The schedulers that a worker is passing over, which are those that have yet to note a report.
-pub type PassedOver = Map<SchedulerId, GiveUps>
+// A full worker goes through the keys often, and the boxes keep those close together.
+pub type PassedOver = Map<SchedulerId, Box<GiveUps>>
 
 pub type GiveUps {
   pub readonly oldest_first: List<Placeholder>,

@@ -307,7 +307,7 @@ fn Worker.give_up_on(edit self, scheduler: SchedulerId) -> List<Action> {
     @stages[placeholder] = :given_up
   }
 
-  @passed_over[scheduler] = GiveUps(oldest_first)
+  @passed_over[scheduler] = Box.of(GiveUps(oldest_first))
   report_each(oldest_first, @timing.retry)
 }
 

@@ -18,7 +18,7 @@ test "matches one plain list, searched from the front" (steps: List<Step>) {
         none => { expect queue.pop(passed_over) is none }
       }
       :pass_over(scheduler) => {
-        passed_over[scheduler] = GiveUps([])
+        passed_over[scheduler] = Box.of(GiveUps([]))
         is_skipped[scheduler] = true
       }
       :resume(scheduler) => {
@@ -35,6 +35,6 @@ test "placeholders that are passed over keep their places" {
     queue.push(Placeholder { scheduler, job: 0, number, worker: 0 })
   }
 
-  expect queue.pop(Map.of_pairs([(0, GiveUps([]))]))?.number == 1
+  expect queue.pop(Map.of_pairs([(0, Box.of(GiveUps([])))]))?.number == 1
   expect List.filled_by(4, _ => queue.pop(Map())?.number) == [0, 2, 3, none]
 }
