@@ -32,10 +32,10 @@ These are the rules that neither SPEC.md nor README.md gives.
 ### Lost messages and silences
 - A node retries 1ms after the slowest possible round trip.
 - Each callback is repeated and timed separately. It holds its slot until it's canceled or given up, or its task ends.
-- A worker that gives up reports its callbacks oldest first, and then refills the freed slots. It repeats each report at doubling intervals, up to 16 times the first, so it may take that long to notice that a scheduler is back. Once a scheduler is gone for good, those repeats are left out of the run, and so aren't traced or counted.
-- A task whose grant is lost is only offered to others once its worker reports that it gave up. A stale copy of the callback still gets the same task, which the worker ignores.
+- A worker that gives up sends its reports before it refills the freed slots. It repeats each report at doubling intervals, up to 16 times the first, so it may take that long to notice that a scheduler is back. Once a scheduler is gone for good, those repeats are left out of the run, and so aren't traced or counted.
+- Nothing but its worker's report frees a granted task for others. Even after that, a stale copy of the callback gets the same task, which the worker ignores.
 - Placeholders that a worker passes over keep their places in its queue.
-- A silent scheduler is paused, and forgets nothing. Jobs that arrive meanwhile start when it's back, and the delay counts toward their times. No other scheduler takes them over.
+- A silent scheduler is paused, and forgets nothing. No other scheduler takes over its jobs.
 - Workers never fail.
 
 ### Runs and results
