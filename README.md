@@ -122,7 +122,7 @@ This trace follows one task over a network that loses a fifth of its messages. `
 A scheduler is **silent** during the times that the workload's `silence` lines give. It takes any jobs that arrived meanwhile when it's back, in the order that they arrived. A worker can't tell a silence from lost messages, so it treats both alike:
 
 1. It waits for an answer to a callback for the **fixed wait**, which is `--wait`. If none comes, it **gives up** all its outstanding callbacks to that scheduler.
-2. It sends a **report** of each (`gave up`), and repeats that until the scheduler has **noted** it (`noted`). The scheduler replaces the placeholder, and any task that it had granted for it is waiting again.
+2. It sends a **report** of each (`gave up`), and repeats that until the scheduler has **noted** it (`noted`). The scheduler replaces the placeholder if it still needs one, and any task that it had granted for it is waiting again.
 3. Until all of those reports are noted, the worker **passes over** that scheduler's placeholders, and serves other schedulers' instead.
 
 ## Slots
@@ -150,7 +150,7 @@ With `--queue N`, a worker is **full** while it has at least N placeholders for 
 
 It sends nothing and remembers nothing, so the scheduler cancels and replaces the placeholder when its reply is due. The message isn't counted as lost, and a second copy is judged afresh. A placeholder that the worker already knows, even just from a cancel, is confirmed whether or not it's full. Random placement has no placeholders, so the option doesn't change it.
 
-The worker does remember the cancel that follows, for the rest of the run, so that a late copy of the placeholder stays harmless. That takes 2 bytes for each placeholder that's turned away if a few jobs keep trying a few workers, and up to about 100 if a scheduler seldom tries the same worker twice. It's about 7 in the run on `workers 200` above. The scheduler keeps nothing.
+The worker does remember the cancel that follows, for the rest of the run, so that a late copy of the placeholder stays harmless. That takes 2 bytes for each placeholder that's turned away if a few jobs keep trying a few workers, and up to about 100 if a scheduler seldom tries the same worker twice. It's about 7 in the run on `workers 200` in the table below. The scheduler keeps nothing.
 
 While a worker is passing over a silent scheduler, that scheduler's placeholders take room only from its own, or they could block the worker for the whole silence. They're kept, so a queue may exceed its limit. Until the wait runs out they take room from all, and what they keep out only comes back when it's replaced.
 
